@@ -8,7 +8,7 @@ pub type Coordinate = Int where 0 <= it <= grid_size
 pub data Point { x: Coordinate, y: Coordinate }
 
 // Twice the signed area of the triangle. The sign tells which side of the line a-b that c is on.
-fn turn(a: Point, b: Point, c: Point) -> Int {
+pub fn turn(a: Point, b: Point, c: Point) -> Int {
   (b.x - a.x) * (c.y - a.y) - (b.y - a.y) * (c.x - a.x)
 }
 
