@@ -1,0 +1,79 @@
+// Makes a puzzle: builds a network, hands out the towns, and labels towers until one answer is
+// left.
+import random
+import ./network
+import ./puzzle { Label, Puzzle, Route }
+import ./solver { Solved }
+import ./towers { TownCount }
+
+// The same seed and count always give the same puzzle.
+pub fn make(seed: u64, count: TownCount) -> Solved {
+  claim result.puzzle.size() == count
+  claim 1 <= result.puzzle.labels.size <= 3
+
+  var rng = random.new(seed)
+  loop {
+    if draft(edit rng, count) is some(labeled) {
+      return Solved.of(labeled) else panic("the labels exclude every answer but one")
+    }
+  }
+}
+
+// Returns none if this try makes a poor puzzle.
+fn draft(edit rng: random.Rng, count: TownCount) -> Puzzle? {
+  claim if result is some(made) { made.size() == count and 1 <= made.labels.size <= 3 }
+
+  map = towers.scatter(edit rng, count)
+  var answer = List.filled_by(count, tower => Int(tower))
+  rng.shuffle(edit answer)
+  routes = between_towns(network.untangled(edit rng, map.points), answer)
+  if crossings_in_tangle(routes) < count - 3 { return none }
+
+  // allow(slow-guard): there are at most 24 routes to check.
+  unlabeled = Puzzle { towers: map, routes, labels: [] }
+  rivals = solver.answers(unlabeled).filter(other => other != answer)
+  labels = fewest_labels(answer, rivals)
+  if not (1 <= labels.size <= max_labels(count)) { return none }
+
+  // allow(slow-guard): there are at most 3 labels to check.
+  Puzzle { ..unlabeled, labels }
+}
+
+fn max_labels(count: TownCount) -> Int {
+  if count <= 6 { 2 } else { 3 }
+}
+
+// Turns routes between towers into routes between the towns at them. They're sorted, so that their
+// order says nothing about the answer.
+fn between_towns(routes: [Route], answer: [Int]) -> List<Route> {
+  renamed = routes.map(route => {
+    (a, b) = (town_at(answer, route.low), town_at(answer, route.high))
+    Route { low: min(a, b), high: max(a, b) }
+  })
+
+  renamed.sorted_by(route => (route.low, route.high))
+}
+
+fn town_at(answer: [Int], tower: Int) -> Size {
+  answer.find(tower) else panic("every tower has a town")
+}
+
+// The tangle has the towns in order around a ring, where two routes cross if their ends alternate.
+fn crossings_in_tangle(routes: [Route]) -> Int {
+  routes.sum(a => routes.count(b => a.low < b.low < a.high < b.high))
+}
+
+// Returns a smallest set of the answer's labels that every rival disagrees with.
+fn fewest_labels(answer: [Int], rivals: [List<Int>]) -> List<Label> {
+  var choices: List<List<Label>> = [[]]
+  for town, tower in answer {
+    choices.append(choices.map(labels => labels + [Label { town, tower }]))
+  }
+
+  enough = choices.filter(labels => rivals.all(rival => excludes(labels, rival)))
+  enough.min_by(labels => labels.size) else panic("labeling every tower excludes every rival")
+}
+
+fn excludes(labels: [Label], rival: [Int]) -> Bool {
+  labels.any(label => rival[label.town] != label.tower)
+}

@@ -1,0 +1,52 @@
+import ./model
+
+fn answers_by_model(made: Puzzle) -> List<List<Int>> {
+  model.every_answer(
+    made.towers.points.map(point => (Int(point.x), Int(point.y))),
+    made.routes.map(route => (Int(route.low), Int(route.high))),
+    made.labels.map(label => (Int(label.town), Int(label.tower))),
+  )
+}
+
+test "trying every order finds the key's answer and no other" {
+  solved = make(u64(each(0..10)), each(4..=8))
+  expect answers_by_model(solved.puzzle) == [solved.answer]
+}
+
+test "that holds for the largest puzzles too" {
+  set_time_limit(120s)
+  solved = make(u64(each(0..2)), each(9, 10))
+  expect answers_by_model(solved.puzzle) == [solved.answer]
+}
+
+test "a puzzle has a few labels, and needs each of them" {
+  count = each(4..=10)
+  made = make(u64(each(0..8)), count).puzzle
+  expect 1 <= made.labels.size <= if count <= 6 { 2 } else { 3 }
+  for dropped in made.labels {
+    expect solver.answers(Puzzle {
+      ..made,
+      labels: made.labels.filter(label => label != dropped),
+    }).size > 1
+  }
+}
+
+test "a seed always gives the same puzzle, and the next seed another" {
+  expect make(7, 8).puzzle == make(7, 8).puzzle
+  expect make(7, 8).puzzle != make(8, 8).puzzle
+}
+
+test "the fewest labels are found, even where the first town would be wasted" {
+  expect fewest_labels([0, 1, 2, 3], []) == []
+  expect fewest_labels([0, 1, 2, 3], [[2, 1, 0, 3], [0, 1, 3, 2]]) == [Label { town: 2, tower: 2 }]
+  expect fewest_labels([0, 1, 2, 3], [[1, 0, 2, 3], [0, 1, 3, 2]]).size == 2
+}
+
+test "five towns that are all joined cross five times on a ring" {
+  var routes = List<Route>()
+  for high in 0..5 {
+    for low in 0..high { routes.push(Route { low, high }) }
+  }
+
+  expect crossings_in_tangle(routes) == 5
+}
