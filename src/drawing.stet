@@ -1,0 +1,106 @@
+// Draws the two panels of a page: the tangle and the map. Each is a square with its corner at 0, 0.
+import markup
+import math { tau }
+import ./geometry { Point, grid_size }
+import ./puzzle { Label, Route }
+
+const square = 26  // Pixels to a square of the grid. It's whole, so drawing rounds no position.
+const margin = 40
+pub const panel_size = grid_size * square + 2 * margin
+
+const disc_radius = 13  // Half a square, so a route always passes a disc with paper to spare.
+const ring_radius = 185
+
+data Pixel { x: Int, y: Int }
+
+// The towns stand around a ring in alphabetical order, which says nothing about their towers.
+pub fn tangle(names: [Text], routes: [Route]) -> Html {
+  center = Pixel { x: panel_size / 2, y: panel_size / 2 }
+  spots =
+    List.filled_by(names.size, town => around(center, ring_radius, ring_radius, town, names.size))
+  var towns = List<Html>()
+  for town, name in names {
+    towns.push(town_disc(spots[town], name, "town"))
+    towns.push(
+      name_text(around(center, ring_radius + 50, ring_radius + 30, town, names.size), name)
+    )
+  }
+
+  lines = route_lines(spots, routes)
+  """
+    <rect class="panel" width="{panel_size}" height="{panel_size}" rx="10"/>
+    {lines}{towns}
+    """
+}
+
+// The map as the reader first sees it, with only the labeled towers named.
+pub fn unsolved_map(names: [Text], points: [Point], labels: [Label]) -> Html {
+  var parts: List<Html> = [grid()]
+  for tower, point in points {
+    at = pixel_of(point)
+    parts.push(struts(at))
+    if labels.first_where(label => label.tower == tower) is some(label) {
+      parts.push(town_disc(at, names[label.town], "given"))
+      parts.push(name_text(Pixel { x: at.x, y: at.y + 28 }, names[label.town]))
+    } else {
+      parts.push("<circle class='blank' cx='{at.x}' cy='{at.y}' r='{disc_radius}'/>\n")
+    }
+  }
+
+  Html.join(parts)
+}
+
+fn pixel_of(point: Point) -> Pixel {
+  Pixel { x: margin + point.x * square, y: margin + point.y * square }
+}
+
+// One of `count` evenly spaced spots on an ellipse, clockwise from the top.
+fn around(center: Pixel, half_width: Int, half_height: Int, index: Int, count: Int) -> Pixel {
+  angle = tau * F64(index) / F64(count)
+  Pixel {
+    x: center.x + nearest(F64(half_width) * angle.sin()),
+    y: center.y - nearest(F64(half_height) * angle.cos()),
+  }
+}
+
+fn nearest(value: F64) -> Int { value.round().to_int() else panic("a position is finite") }
+
+fn grid() -> Html {
+  (first, last) = (margin, margin + grid_size * square)
+  var lines = List<Html>()
+  for at in first..=last by square {
+    lines.push("<path d='M{at} {first}V{last}M{first} {at}H{last}'/>")
+  }
+
+  """
+    <rect class="panel land" width="{panel_size}" height="{panel_size}" rx="10"/>
+    <g class="grid">{lines}</g>
+
+    """
+}
+
+// `spots` has the position of each town.
+fn route_lines(spots: [Pixel], routes: [Route]) -> List<Html> {
+  routes.map(route => route_line(spots[route.low], spots[route.high]))
+}
+
+fn route_line(from: Pixel, to: Pixel) -> Html {
+  "<line class='route' x1='{from.x}' y1='{from.y}' x2='{to.x}' y2='{to.y}'/>\n"
+}
+
+// A tower's four legs, as they look from above.
+fn struts(at: Pixel) -> Html {
+  "<path class='struts' d='M{at.x - 11} {at.y - 11}l22 22m0 -22l-22 22'/>\n"
+}
+
+fn town_disc(at: Pixel, name: Str, kind: Str) -> Html {
+  """
+    <circle class="{kind}" cx="{at.x}" cy="{at.y}" r="{disc_radius}"/>
+    <text class="initial on-{kind}" x="{at.x}" y="{at.y}" dy="5.5">{name[..1]}</text>
+
+    """
+}
+
+fn name_text(center: Pixel, name: Str) -> Html {
+  "<text class='name' x='{center.x}' y='{center.y}' dy='5'>{name}</text>\n"
+}

@@ -1,0 +1,28 @@
+// The towns' names. Each town has its own initial, so that one letter is enough to name a tower.
+import random
+
+const names_by_initial: List<List<Text>> = [
+  ["Alder", "Amber", "Ashby", "Avoca"],
+  ["Brill", "Bexley", "Brora", "Birch"],
+  ["Corfe", "Cairn", "Clune", "Cobalt"],
+  ["Dunlin", "Dover", "Delph", "Drift"],
+  ["Egret", "Elgin", "Ember", "Eyrie"],
+  ["Fable", "Finch", "Flint", "Fowey"],
+  ["Gale", "Garnet", "Glebe", "Gorse"],
+  ["Heron", "Hazel", "Hythe", "Haven"],
+  ["Ivory", "Islay", "Ilkley", "Inlet"],
+  ["Jasper", "Jetty", "Jura", "Juno"],
+]
+
+// Returns a name for each of the ten possible towns, from A to J.
+pub fn for_seed(seed: u64) -> List<Text> {
+  // A stream of its own, so that the list of names can change without changing the puzzles.
+  var rng = random.stream(seed, 1)
+  var names = List<Text>()
+  for choices in names_by_initial { names.push(choices[rng.below(choices.size)]) }
+  names
+}
+
+test "the initials run from A to J" (seed: u64) {
+  expect for_seed(seed).map(name => "{name[..1]}").join("") == "ABCDEFGHIJ"
+}

@@ -1,0 +1,55 @@
+// Lays out a page of the puzzle book, as an SVG document.
+import markup
+import ./drawing { panel_size }
+import ./names
+import ./puzzle { Puzzle }
+
+const style: Html = embed "style.svg"
+const airship: Html = embed "airship.svg"
+
+const gutter = 32
+const panel_top = 164
+const width = 2 * panel_size + 3 * gutter
+const height = panel_top + panel_size + 48
+
+// What differs between one kind of page and another.
+data Content { title: Str, first_line: Str, second_line: Str, map_caption: Str, map: Html }
+
+// This isn't given the answer, so it can't give it away.
+pub fn puzzle_page(shown: Puzzle, seed: u64) -> Text {
+  towns = town_names(shown, seed)
+  page(shown, seed, Content {
+    title: "Uncross the Airship Routes",
+    first_line: "Write a different town’s initial in each blank tower, so that all the flights can be drawn",
+    second_line: "on the map as straight lines and no two cross. There is only one way to do it.",
+    map_caption: "THE MOORING TOWERS",
+    map: drawing.unsolved_map(towns, shown.towers.points, shown.labels),
+  })
+}
+
+fn town_names(shown: Puzzle, seed: u64) -> List<Text> { names.for_seed(seed)[..shown.size()] }
+
+fn page(shown: Puzzle, seed: u64, content: Content) -> Text {
+  (left, right) = (gutter, 2 * gutter + panel_size)
+  tangle = drawing.tangle(town_names(shown, seed), shown.routes)
+  document: Html = """
+    <svg xmlns="http://www.w3.org/2000/svg" width="{width}" height="{height}" viewBox="0 0 {width} {height}">
+    <title>{content.title}, No. {seed}</title>
+    {style}
+    <rect class="paper" width="{width}" height="{height}"/>
+    <text class="title" x="{left}" y="58">{content.title}</text>
+    <text class="rules" x="{left}" y="88">{content.first_line}</text>
+    <text class="rules" x="{left}" y="111">{content.second_line}</text>
+    <g transform="translate({width - gutter - 222} 18)">{airship}</g>
+    <text class="caption" x="{left + panel_size / 2}" y="{panel_top - 12}">THE FLIGHTS</text>
+    <text class="caption" x="{right + panel_size / 2}" y="{panel_top - 12}">{content.map_caption}</text>
+    <g id="tangle" transform="translate({left} {panel_top})">
+    {tangle}</g>
+    <g id="map" transform="translate({right} {panel_top})">
+    {content.map}</g>
+    <text class="footer" x="{width / 2}" y="{height - 19}">No. {seed} · {shown.size()} towns · {shown.routes.size} flights</text>
+    </svg>
+
+    """
+  document.xml()
+}
