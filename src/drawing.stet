@@ -1,8 +1,9 @@
 // Draws the two panels of a page: the tangle and the map. Each is a square with its corner at 0, 0.
 import markup
-import math { tau }
 import ./geometry { Point, grid_size }
+import ./lettering { Pixel, Sheet, around }
 import ./puzzle { Label, Route }
+import ./solver { Solved }
 
 const square = 26  // Pixels to a square of the grid. It's whole, so drawing rounds no position.
 const margin = 40
@@ -10,8 +11,6 @@ pub const panel_size = grid_size * square + 2 * margin
 
 const disc_radius = 13  // Half a square, so a route always passes a disc with paper to spare.
 const ring_radius = 185
-
-data Pixel { x: Int, y: Int }
 
 // The towns stand around a ring in alphabetical order, which says nothing about their towers.
 pub fn tangle(names: [Text], routes: [Route]) -> Html {
@@ -35,35 +34,44 @@ pub fn tangle(names: [Text], routes: [Route]) -> Html {
 
 // The map as the reader first sees it, with only the labeled towers named.
 pub fn unsolved_map(names: [Text], points: [Point], labels: [Label]) -> Html {
+  towers = points.map(point => pixel_of(point))
+  var sheet = Sheet.new(panel_size, towers)
   var parts: List<Html> = [grid()]
-  for tower, point in points {
-    at = pixel_of(point)
-    parts.push(struts(at))
+  for tower, at in towers {
     if labels.first_where(label => label.tower == tower) is some(label) {
-      parts.push(town_disc(at, names[label.town], "given"))
-      parts.push(name_text(Pixel { x: at.x, y: at.y + 28 }, names[label.town]))
+      parts.push(named_tower(edit sheet, at, names[label.town], "given"))
     } else {
-      parts.push("<circle class='blank' cx='{at.x}' cy='{at.y}' r='{disc_radius}'/>\n")
+      parts.push("{struts(at)}<circle class='blank' cx='{at.x}' cy='{at.y}' r='{disc_radius}'/>\n")
     }
   }
 
   Html.join(parts)
 }
 
+// The map with every tower named and every route drawn.
+pub fn solved_map(names: [Text], solved: Solved) -> Html {
+  spots = solved.answer.map(tower => pixel_of(solved.puzzle.towers.points[tower]))
+  var sheet = Sheet.new(panel_size, spots)
+  for route in solved.puzzle.routes { sheet.add_line(spots[route.low], spots[route.high]) }
+
+  var parts: List<Html> = [grid()]
+  parts.append(route_lines(spots, solved.puzzle.routes))
+  for town, at in spots {
+    is_given = solved.puzzle.labels.any(label => label.town == town)
+    parts.push(named_tower(edit sheet, at, names[town], if is_given { "given" } else { "town" }))
+  }
+
+  Html.join(parts)
+}
+
+fn named_tower(edit sheet: Sheet, at: Pixel, name: Str, kind: Str) -> Html {
+  name_at = sheet.add_name(at, name)
+  "{struts(at)}{town_disc(at, name, kind)}{name_text(name_at, name)}"
+}
+
 fn pixel_of(point: Point) -> Pixel {
   Pixel { x: margin + point.x * square, y: margin + point.y * square }
 }
-
-// One of `count` evenly spaced spots on an ellipse, clockwise from the top.
-fn around(center: Pixel, half_width: Int, half_height: Int, index: Int, count: Int) -> Pixel {
-  angle = tau * F64(index) / F64(count)
-  Pixel {
-    x: center.x + nearest(F64(half_width) * angle.sin()),
-    y: center.y - nearest(F64(half_height) * angle.cos()),
-  }
-}
-
-fn nearest(value: F64) -> Int { value.round().to_int() else panic("a position is finite") }
 
 fn grid() -> Html {
   (first, last) = (margin, margin + grid_size * square)

@@ -1,4 +1,5 @@
-// The `airships` command: reads the options, makes one puzzle, and prints or saves it.
+// The `airships` command: reads the options, makes one puzzle, prints or saves it, and saves its
+// key.
 import cli
 import io
 import ./maker
@@ -10,24 +11,39 @@ data Options {
   towns: TownCount = 8,  // how many towns
   seed: u64?,            // the puzzle's number, which is random if it's left out
   out: cli.File?,        // save the puzzle here, in place of printing it
+  key: cli.File?,        // save the answer key here
 }
 
 Options is cli.Cli {
-  towns as "-n --towns", seed as "-s --seed", out as "-o --out FILE"
+  towns as "-n --towns", seed as "-s --seed", out as "-o --out FILE", key as "-k --key FILE"
 }
 
 const random_seeds = 1_000_000  // Few enough digits to copy from a printed page.
 
 fn main() -> u8 {
   options = cli.read<Options>("airships") catch e { return cli.report(e) }
-  seed = options.seed else u64(Random.below(random_seeds))
-  solved = maker.make(seed, options.towns)
-  io.save_or_print(
-    options.out?.path(),
-    add => add(pages.puzzle_page(solved.puzzle, seed)),
-  ) catch e {
-    return io.report(1, "airships: {e}")
+  run(options) catch e {
+    return match e {
+      cli.Error(wrong) => cli.report(wrong)
+      io.Error(failure) => io.report(1, "airships: {failure}")
+    }
   }
 
   0
+}
+
+fn run(options: Options) {
+  // Unlike `is_same_file`, this also recognizes a file that doesn't exist yet.
+  if options.out is some(out)
+      and options.key is some(key)
+      and io.is_within(key.path(), out.path()) {
+    fail cli.invalid("airships", "--out and --key need separate files")
+  }
+
+  seed = options.seed else u64(Random.below(random_seeds))
+  solved = maker.make(seed, options.towns)
+  io.save_or_print(options.out?.path(), add => add(pages.puzzle_page(solved.puzzle, seed)))
+  if options.key is some(file) {
+    io.save_or_print(file.path(), add => add(pages.key_page(solved, seed)))
+  }
 }

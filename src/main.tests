@@ -38,3 +38,21 @@ test "a file that can't be saved is reported" with scenarios {
     }
   })
 }
+
+test "the key is saved for the same puzzle" with scenarios {
+  with_tool(() => {
+    expect run_command("-s 3 --key k.svg") == CommandResult { stdout: puzzle_svg(3, 8) }
+    expect read_file("k.svg") == pages.key_page(maker.make(3, 8), 3)
+  })
+}
+
+test "the key isn't saved over the puzzle" with scenarios {
+  with_tool(() => {
+    expect run_command("-o p.svg -k {each("p.svg", "./p.svg")}") == CommandResult {
+      exit_code: 2,
+      stderr: "airships: --out and --key need separate files (see --help)\n",
+    }
+
+    expect read_file("p.svg") is none
+  })
+}

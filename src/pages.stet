@@ -3,6 +3,7 @@ import markup
 import ./drawing { panel_size }
 import ./names
 import ./puzzle { Puzzle }
+import ./solver { Solved }
 
 const style: Html = embed "style.svg"
 const airship: Html = embed "airship.svg"
@@ -24,6 +25,16 @@ pub fn puzzle_page(shown: Puzzle, seed: u64) -> Text {
     second_line: "on the map as straight lines and no two cross. There is only one way to do it.",
     map_caption: "THE MOORING TOWERS",
     map: drawing.unsolved_map(towns, shown.towers.points, shown.labels),
+  })
+}
+
+pub fn key_page(solved: Solved, seed: u64) -> Text {
+  page(solved.puzzle, seed, Content {
+    title: "Uncross the Airship Routes: The Key",
+    first_line: "These are the same flights twice: as a tangle, and with each town at its own tower.",
+    second_line: "The filled towers were given. Any other way to name the rest makes two routes cross.",
+    map_caption: "THE ROUTES, UNCROSSED",
+    map: drawing.solved_map(town_names(solved.puzzle, seed), solved),
   })
 }
 

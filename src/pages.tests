@@ -83,3 +83,21 @@ test "the page shows a tangle, and a map with the labels and nothing more" {
   // Not even the order of the shapes in the file depends on the answer.
   expect tangle.flights().is_sorted() and map.discs.map(((x, y)) => (y, x)).is_sorted()
 }
+
+test "the key draws the same flights uncrossed, on the same towers, beside the same tangle" {
+  (seed, count) = (u64(each(0..5)), each(4..=10))
+  solved = maker.make(seed, count)
+  (question, key) = (puzzle_page(solved.puzzle, seed), key_page(solved, seed))
+  (tangle, blank, clean) =
+    (read_panel(question, "tangle"), read_panel(question, "map"), read_panel(key, "map"))
+
+  expect read_panel(key, "tangle") == tangle
+  expect clean.discs.sorted() == blank.discs.sorted()
+
+  // Each town is written once, on a tower of its own.
+  expect clean.labels() == List.filled_by(count, town => (Int(town), Int(town)))
+  expect clean.names == tangle.names
+  expect blank.initials.all(given => clean.initials.has(given))
+  expect clean.flights() == tangle.flights()
+  expect not model.has_crossing(clean.discs, clean.flights())
+}

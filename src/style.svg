@@ -15,6 +15,7 @@
   .initial { font-size: 16px; font-weight: bold; text-anchor: middle }
   .on-given { fill: #fff }
   .name { font-size: 15px; font-style: italic; text-anchor: middle }
+  #map .name { stroke: #f0f3e4; stroke-width: 3; stroke-linejoin: round; paint-order: stroke }
   .airship { fill: #ecd9a8; stroke: #26323f; stroke-width: 1.5; stroke-linejoin: round }
   .trim { fill: #a63a2b }
   .wire { fill: none; stroke: #26323f; stroke-width: 1 }
