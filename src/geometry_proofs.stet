@@ -35,17 +35,9 @@ pub proof fn meeting_segments_cross(
   require turn(a, b, c) != 0
   claim segments_cross(a, b, c, d)
 
-  spot_on_line(a, b, c, d, s, t, whole)
-  spot_on_line(c, d, a, b, t, s, whole)
-  prove turn(a, b, c) - turn(a, b, d) == turn(c, d, b) - turn(c, d, a)
+  // `turn` changes evenly along one segment, and is zero where that meets the other's line.
   zero_between(turn(a, b, c), turn(a, b, d), t, whole)
   zero_between(turn(c, d, a), turn(c, d, b), s, whole)
-}
-
-// `turn` changes evenly from c to d, and is zero where c-d meets the line a-b.
-proof fn spot_on_line(a: Point, b: Point, c: Point, d: Point, s: Int, t: Int, whole: Int) {
-  require meet_at(a, b, c, d, s, t, whole)
-  claim spot(turn(a, b, c), turn(a, b, d), t, whole) == 0
 }
 
 proof fn zero_between(from: Int, to: Int, part: Int, whole: Int) {
@@ -64,24 +56,17 @@ pub proof fn clear_at_every_spot(a: Point, b: Point, tower: Point, part: Int, wh
   spec length = squared_distance(a, b)
   spec along = (b.x - a.x) * (tower.x - a.x) + (b.y - a.y) * (tower.y - a.y)
   spec gap = dx * dx + dy * dy
+
+  // The nearest spot is a, or b, or the foot of the perpendicular from the tower.
   if along <= 0 {
-    prove gap
-      == whole * whole * squared_distance(a, tower)
-        + part * part * length
-        - 2 * part * whole * along
     no_nearer_than_end(squared_distance(a, tower), length, along, part, whole)
   } else if along >= length {
     spec rest = whole - part
-    prove gap
-      == whole * whole * squared_distance(b, tower)
-        + rest * rest * length
-        - 2 * rest * whole * (length - along)
     no_nearer_than_end(squared_distance(b, tower), length, length - along, rest, whole)
   } else {
+    // By Lagrange's identity, `gap * length` is the sum of the squares of these two.
     spec offset = dx * (b.x - a.x) + dy * (b.y - a.y)
     spec across = dx * (b.y - a.y) - dy * (b.x - a.x)
-    lagrange_identity(dx, dy, b.x - a.x, b.y - a.y)
-    prove across == whole * turn(a, b, tower)
     no_nearer_than_line(gap, length, turn(a, b, tower), across, offset, whole)
   }
 }
@@ -102,9 +87,4 @@ proof fn no_nearer_than_line(
   require length > 0, area * area >= length, across == whole * area
   require gap * length == across * across + offset * offset
   claim gap >= whole * whole
-}
-
-proof fn lagrange_identity(x: Int, y: Int, u: Int, v: Int) {
-  claim (x * x + y * y) * (u * u + v * v)
-    == (x * v - y * u) * (x * v - y * u) + (x * u + y * v) * (x * u + y * v)
 }

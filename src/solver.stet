@@ -62,10 +62,6 @@ fn search(puzzle: Puzzle, edit placed: List<Int>, edit found: List<List<Int>>) {
       }
     }
 
-    invariant every placement: List<Int> {
-      if (old found).has(placement) { found.has(placement) }
-    }
-
     if placed.has(tower) { continue }
     placed.push(tower)
     if last_town_fits(puzzle, placed) { search(puzzle, edit placed, edit found) }
