@@ -15,3 +15,17 @@
 4. Whether two routes cross is decided exactly, from the whole-number positions that are drawn.
 5. No route that I could draw passes confusingly close to a third tower.
 6. The puzzle page shows every route and label, and gives away nothing more of the answer.
+
+## Other rules
+- Every puzzle has a label: a network that fits its map in only one way without any is thrown away.
+- Routes that only share a tower don't cross.
+- Every town has at least two flights.
+- Towers are at least three squares apart, and come within two squares of each side of the map.
+- A map of six or seven towers has at least one inside the others, eight or nine have two, and ten
+  have three.
+- The tangle has the towns around a ring from A on, with at least as many crossings as towns, less
+  three.
+- Each town has its own initial, which is what the reader writes in a tower.
+- On the key, a name goes where there's most room beside its tower. Rarely, that's over a route.
+- `--out` and `--key` can't name the same file. Either replaces a file that's already there.
+- The puzzle is written before the key, and stays if the key can't be saved.
