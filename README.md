@@ -31,11 +31,11 @@ be written.
   between their ends, and it misses none that meet there at an angle.
 - A route that passes the clearance test is at least one grid square from the tower all along its
   length.
-- A puzzle has as many towns as were asked for, and one to three labels.
 
 **Checked on every run,** where it's proved that no puzzle gets past without it
 - The search is run on the finished puzzle, and has to find exactly one answer. That is the key.
 - The line between every two towers, used or not, has to pass the clearance test for every other.
+- The puzzle has to have as many towns as were asked for, and one to three labels.
 
 **Only tested**
 - The drawing. Tests read the SVG back, solve what's drawn by trying every order, and check that the
