@@ -15,6 +15,8 @@
 4. Whether two routes cross is decided exactly, from the whole-number positions that are drawn.
 5. No route that I could draw passes confusingly close to a third tower.
 6. The puzzle page shows every route and label, and gives away nothing more of the answer.
+7. A number and a count of towns give the same puzzle, with the same names, in every later version.
+   A key made today fits a page that's already printed.
 
 ## Other rules
 - Every puzzle has a label: a network that fits its map in only one way without any is thrown away.

@@ -16,7 +16,7 @@ const names_by_initial: List<List<Text>> = [
 
 // Returns a name for each of the ten possible towns, from A to J.
 pub fn for_seed(seed: u64) -> List<Text> {
-  // A stream of its own, so that the list of names can change without changing the puzzles.
+  // A stream of its own, so that choosing the names doesn't change the puzzles.
   var rng = random.stream(seed, 1)
   var names = List<Text>()
   for choices in names_by_initial { names.push(choices[rng.below(choices.size)]) }

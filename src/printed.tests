@@ -1,0 +1,56 @@
+// Pages have been printed, and their keys are made again from the number and the count of towns at
+// the foot. So a failure here means that those keys would no longer fit. Mend the code, and leave
+// the expected values alone.
+//
+// Only the puzzles and their names are pinned. The style of a page is free to change.
+import codec
+import sha256
+import ./maker
+import ./names
+import ./towers { TownCount }
+
+fn written_out(seed: u64, count: TownCount) -> Text {
+  solved = maker.make(seed, count)
+  towers = solved.puzzle.towers.points.map(point => "{point.x},{point.y}")
+  routes = solved.puzzle.routes.map(route => "{route.low}-{route.high}")
+  labels = solved.puzzle.labels.map(label => "{label.town}@{label.tower}")
+  """
+    towns {names.for_seed(seed)[..count].join(" ")}
+    towers {towers.join(" ")}
+    routes {routes.join(" ")}
+    labels {labels.join(" ")}
+    answer {solved.answer.map(tower => "{tower}").join(" ")}
+    """
+}
+
+test "No. 1 with ten towns is the puzzle that it always was" {
+  expect written_out(1, 10) == """
+    towns Amber Birch Cobalt Dunlin Ember Fowey Gale Haven Ivory Jasper
+    towers 18,0 5,2 1,5 15,5 6,7 17,8 5,11 13,16 18,17 0,18
+    routes 0-2 0-3 0-6 0-9 1-4 1-5 1-6 1-8 2-3 2-7 2-9 3-6 3-7 4-5 4-6 4-7 5-8 6-7 6-8 8-9
+    labels 1@6 4@2
+    answer 5 6 0 3 2 9 4 1 7 8
+    """
+}
+
+// Covers the first 50 numbers, the largest that's chosen at random, and the largest of all.
+fn fingerprint(count: TownCount) -> Text {
+  seeds = List.filled_by(50, seed => u64(seed)) + [999_999, u64.max_value()]
+  puzzles = seeds.map(seed => written_out(seed, count))
+  codec.hex(sha256.sha256(puzzles.join("\n"))[..8])
+}
+
+test "so are 52 puzzles of each size" {
+  set_time_limit(120s)
+  (count, expected) = each(
+    (4, "cb371527b2cb393a"),
+    (5, "9c29653ff5b2de92"),
+    (6, "f5c20b8f7cfacc85"),
+    (7, "ff0616dd37ca950d"),
+    (8, "7b69e04a4cbcc889"),
+    (9, "a22af725e9d688d5"),
+    (10, "c6f35cdc127b9f41"),
+  )
+
+  expect fingerprint(count) == expected
+}
