@@ -50,3 +50,32 @@ test "five towns that are all joined cross five times on a ring" {
 
   expect crossings_in_tangle(routes) == 5
 }
+
+// The towers are in reading order, so any habit in the answers would be one that a reader can
+// learn.
+test "no town has a usual tower" {
+  set_time_limit(120s)
+  (count, seeds) = (each(4..=10), 40)
+  answers = List.filled_by(seeds, seed => make(u64(seed), count).answer)
+  for town in 0..count {
+    for tower in 0..count {
+      // That's three times its fair share.
+      expect answers.count(answer => answer[town] == tower) * count <= 3 * seeds
+    }
+  }
+
+  // There are 5,040 orders or more, so an answer should hardly ever come again.
+  if count >= 7 { expect Set.of(answers).size >= seeds - 2 }
+}
+
+// The orders aren't all equally common, since a try whose tangle has no crossing is thrown away.
+// But turning the ring keeps its crossings, so that favors no town.
+test "with four towns, all 24 orders turn up, and a town is at each tower a quarter of the time" {
+  answers = List.filled_by(1000, seed => make(u64(seed), 4).answer)
+  expect Set.of(answers).size == 24
+  for town in 0..4 {
+    for tower in 0..4 {
+      expect 200 <= answers.count(answer => answer[town] == tower) <= 300
+    }
+  }
+}
