@@ -27,6 +27,49 @@ pub fn has_crossing(spots: [(Int, Int)], routes: [(Int, Int)]) -> Bool {
   false
 }
 
+// How many pairs of the routes meet away from a town.
+pub fn crossings(spots: [(Int, Int)], routes: [(Int, Int)]) -> Int {
+  var total = 0
+  for i, route in routes {
+    total += routes[..i].count(other => has_crossing(spots, [route, other]))
+  }
+
+  total
+}
+
+// Whether some three of the other towers make a triangle around this one, which then splits it into
+// three parts that add up to the whole.
+pub fn is_inland(towers: [(Int, Int)], tower: (Int, Int)) -> Bool {
+  others = towers.filter(other => other != tower)
+  for i, a in others {
+    for j, b in others[..i] {
+      for c in others[..j] {
+        if area(tower, a, b) + area(tower, b, c) + area(tower, c, a) == area(a, b, c) {
+          return true
+        }
+      }
+    }
+  }
+
+  false
+}
+
+// Twice a triangle's area, by the shoelace formula.
+fn area(a: (Int, Int), b: (Int, Int), c: (Int, Int)) -> Int {
+  (a.0 * (b.1 - c.1) + b.0 * (c.1 - a.1) + c.0 * (a.1 - b.1)).abs()
+}
+
+pub fn is_in_one_piece(routes: [(Int, Int)], count: Int) -> Bool {
+  var reached = Set.of([0])
+  for _ in 0..count {
+    for (a, b) in routes {
+      if reached.has(a) or reached.has(b) { reached.extend([a, b]) }
+    }
+  }
+
+  reached.size == count
+}
+
 // Tries every way to give each town a tower, and returns those that work, in sorted order. Each
 // label is a town and its tower.
 pub fn every_answer(
@@ -60,4 +103,10 @@ fn next_order(edit order: List<Int>) -> Bool {
 
 test "with no routes and no labels, every order is an answer" {
   expect every_answer([(0, 0), (4, 0), (0, 4), (4, 4)], [], []).size == 24
+}
+
+test "a square's diagonals cross once, and only a tower inside it is inland" {
+  towers = [(0, 0), (9, 0), (9, 9), (0, 9), (4, 2)]
+  expect crossings(towers, [(0, 1), (0, 2), (1, 3), (2, 3)]) == 1
+  expect towers.filter(tower => is_inland(towers, tower)) == [(4, 2)]
 }
