@@ -59,6 +59,28 @@ fn area(a: (Int, Int), b: (Int, Int), c: (Int, Int)) -> Int {
   (a.0 * (b.1 - c.1) + b.0 * (c.1 - a.1) + c.0 * (a.1 - b.1)).abs()
 }
 
+// Measures in floating point, so that it shares no formula with the code.
+fn distance_from_segment(a: (Int, Int), b: (Int, Int), tower: (Int, Int)) -> F64 {
+  (dx, dy) = (F64(b.0 - a.0), F64(b.1 - a.1))
+  (tx, ty) = (F64(tower.0 - a.0), F64(tower.1 - a.1))
+  part = ((tx * dx + ty * dy) / (dx * dx + dy * dy)).clamp(0.0, 1.0)
+  ((tx - part * dx).powi(2) + (ty - part * dy).powi(2)).sqrt()
+}
+
+// The nearest that the line between any two of the towers comes to a third.
+pub fn closest_pass(towers: [(Int, Int)]) -> F64 {
+  var closest = F64.infinity()
+  for i, a in towers {
+    for j, b in towers[..i] {
+      for k, tower in towers {
+        if k != i and k != j { closest = min(closest, distance_from_segment(a, b, tower)) }
+      }
+    }
+  }
+
+  closest
+}
+
 pub fn is_in_one_piece(routes: [(Int, Int)], count: Int) -> Bool {
   var reached = Set.of([0])
   for _ in 0..count {
@@ -109,4 +131,10 @@ test "a square's diagonals cross once, and only a tower inside it is inland" {
   towers = [(0, 0), (9, 0), (9, 9), (0, 9), (4, 2)]
   expect crossings(towers, [(0, 1), (0, 2), (1, 3), (2, 3)]) == 1
   expect towers.filter(tower => is_inland(towers, tower)) == [(4, 2)]
+}
+
+test "the closest pass is found, whichever tower it's at" {
+  var towers: List<(Int, Int)> = [(0, 0), (18, 0), (9, 2)]
+  towers.swap(2, each(0..3))
+  expect closest_pass(towers) == 2.0
 }

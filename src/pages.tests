@@ -8,6 +8,7 @@ data Panel {
   initials: List<(Text, (Int, Int))> = [],  // Each letter, and where it's written.
   lines: List<((Int, Int), (Int, Int))> = [],
   names: List<Text> = [],
+  shapes: List<html.Tag> = [],  // Every element, in the order that it's drawn.
 }
 
 fn position(tag: html.Tag, x: Str, y: Str) -> (Int, Int) { (number(tag, x), number(tag, y)) }
@@ -23,6 +24,7 @@ fn read_panel(svg: Str, id: Str) -> Panel {
     :start(tag) = token else continue
     if tag.get("id") is some(next) { current = next }
     if current != id { continue }
+    panel.shapes.push(tag)
     if tag.name == "circle" { panel.discs.push(position(tag, "cx", "cy")) }
     if tag.name == "line" {
       panel.lines.push((position(tag, "x1", "y1"), position(tag, "x2", "y2")))
@@ -56,6 +58,73 @@ fn Panel.labels(self) -> List<(Int, Int)> {
       Int(@discs.find(at) else panic("a letter is on no tower")),
     )
   )
+}
+
+fn Panel.all_of(self, name: Str) -> List<html.Tag> { @shapes.filter(tag => tag.name == name) }
+
+// What the page's style sheet sets for a shape, by the last rule that names one of its classes.
+fn style_of(svg: Str, tag: html.Tag, property: Str) -> Text? {
+  classes = (tag.get("class") else "").words().map(class => ".{class}")
+  var found: Text? = none
+  for rule in svg.cut_text("</style>").0.lines() {
+    (selectors, some(body)) = rule.cut('\{') else continue
+    if not selectors.split(',').any(selector => classes.has(selector.trim())) { continue }
+    for setting in body.trim_suffix("}").split(';') {
+      if setting.trim().strip_prefix("{property}: ") is some(value) { found = value }
+    }
+  }
+
+  found
+}
+
+// How far a shape's outline spreads to each side.
+fn half_stroke(svg: Str, tag: html.Tag) -> F64 {
+  (style_of(svg, tag, "stroke-width")?.to_float() else panic("a stroke has no width")) / 2.0
+}
+
+// The numbers in a path, without its commands.
+fn path_numbers(tag: html.Tag) -> List<Int> {
+  var spaced = ""
+  for c in (tag.get("d") else "").chars {
+    spaced.add(if c.is_digit() { "{c}" } else if c == '-' { " -" } else { " " })
+  }
+
+  spaced.words().map(word => word.to_int() else panic("a path has a stray sign"))
+}
+
+// Where the grid's lines are, which is the same across as down.
+fn Panel.grid_lines(self) -> List<Int> {
+  @all_of("path").filter(tag => tag.get("class") is none).map(tag => path_numbers(tag)[0])
+}
+
+// The ends of each tower's four legs, which are drawn as a move and a line, twice.
+fn leg_ends(struts: html.Tag) -> List<(Int, Int)> {
+  var ends = List<(Int, Int)>(), x = 0, y = 0
+  for step in path_numbers(struts).chunks(2) {
+    x += step[0]
+    y += step[1]
+    ends.push((x, y))
+  }
+
+  ends
+}
+
+fn distance(a: (Int, Int), b: (Int, Int)) -> F64 {
+  F64((a.0 - b.0).pow(2) + (a.1 - b.1).pow(2)).sqrt()
+}
+
+// The farthest that any tower's ink gets from its center.
+fn Panel.tower_reach(self, svg: Str) -> F64 {
+  var reach = 0.0
+  legs = @shapes.filter(tag => tag.get("class") == "struts")
+  for i, disc in @all_of("circle") {
+    reach = max(reach, F64(number(disc, "r")) + half_stroke(svg, disc))
+    for end in leg_ends(legs[i]) {
+      reach = max(reach, distance(end, @discs[i]) + half_stroke(svg, legs[i]))
+    }
+  }
+
+  reach
 }
 
 test "the puzzle as it's drawn has one answer, which is the maker's" {
@@ -100,4 +169,29 @@ test "the key draws the same flights uncrossed, on the same towers, beside the s
   expect blank.initials.all(given => clean.initials.has(given))
   expect clean.flights() == tangle.flights()
   expect not model.has_crossing(clean.discs, clean.flights())
+}
+
+test "as they're drawn, all possible routes keep a square from a third tower, and leave paper between" {
+  (seed, count) = (u64(each(0..5)), each(4..=10))
+  solved = maker.make(seed, count)
+  for svg in [puzzle_page(solved.puzzle, seed), key_page(solved, seed)] {
+    (tangle, map) = (read_panel(svg, "tangle"), read_panel(svg, "map"))
+    grid = map.grid_lines()
+    square = grid[1] - grid[0]
+    expect grid == List.filled_by(19, line => grid[0] + line * square)
+
+    // The towers are just where the crossings were decided.
+    expect map.discs.sorted()
+      == solved.puzzle.towers.points.map(point => (grid[point.x], grid[point.y])).sorted()
+    expect model.closest_pass(map.discs) > 0.9999 * F64(square)
+
+    // Even at that distance, the paper between a route and a tower is twice as wide as the route.
+    half_route = half_stroke(svg, tangle.all_of("line")[0])
+    expect F64(square) - map.tower_reach(svg) - half_route >= 4.0 * half_route
+    expect map.all_of("circle").all(disc => 2 * number(disc, "r") <= square)
+
+    // A flight that ran behind a third town in the tangle would read as two.
+    expect tangle.all_of("circle")
+      .all(disc => F64(2 * number(disc, "r")) <= model.closest_pass(tangle.discs))
+  }
 }
