@@ -19,11 +19,12 @@ fn number(tag: html.Tag, attribute: Str) -> Int {
 
 fn read_panel(svg: Str, id: Str) -> Panel {
   tokens = html.tokens(svg)
-  var panel = Panel {}, current = ""
+  var panel = Panel {}, open_groups = 0
   for i, token in tokens {
+    if open_groups > 0 and token is :end(name) and name == "g" { open_groups -= 1 }
     :start(tag) = token else continue
-    if tag.get("id") is some(next) { current = next }
-    if current != id { continue }
+    if open_groups == 0 and tag.get("id") != id { continue }
+    if tag.name == "g" { open_groups += 1 }
     panel.shapes.push(tag)
     if tag.name == "circle" { panel.discs.push(position(tag, "cx", "cy")) }
     if tag.name == "line" {
@@ -193,5 +194,82 @@ test "as they're drawn, all possible routes keep a square from a third tower, an
     // A flight that ran behind a third town in the tangle would read as two.
     expect tangle.all_of("circle")
       .all(disc => F64(2 * number(disc, "r")) <= model.closest_pass(tangle.discs))
+  }
+}
+
+test "the filled towers on both pages are just those that were given" {
+  (seed, count) = (u64(each(0..5)), each(4..=10))
+  solved = maker.make(seed, count)
+  question = puzzle_page(solved.puzzle, seed)
+  given = read_panel(question, "map").initials.map(((_, at)) => at)
+  for svg in [question, key_page(solved, seed)] {
+    map = read_panel(svg, "map")
+    for disc in map.all_of("circle") {
+      at = position(disc, "cx", "cy")
+      paint = style_of(svg, disc, "fill")
+      expect (paint != "#fff") == given.has(at)
+
+      // An initial in its tower's own color couldn't be read.
+      letters = map.all_of("text").filter(text => position(text, "x", "y") == at)
+      expect letters.all(letter => style_of(svg, letter, "fill") != paint)
+    }
+  }
+}
+
+test "nothing on the puzzle's map tells one blank tower from another" {
+  (seed, count) = (u64(each(0..5)), each(4..=10))
+  shown = maker.make(seed, count).puzzle
+  map = read_panel(puzzle_page(shown, seed), "map")
+
+  // Every element is accounted for: the panel, the grid, the towers and two texts for each label.
+  expect map.all_of("g").size == 2 and map.all_of("rect").size == 1
+  expect map.all_of("path").size == 19 + count and map.all_of("text").size == 2 * shown.labels.size
+  expect map.shapes.size == 3 + 19 + 2 * count + 2 * shown.labels.size
+
+  looks = map.all_of("circle")
+    .map(disc => disc.attributes.filter(((name, _)) => name != "cx" and name != "cy"))
+  expect Set.of(looks).size == 2  // blank and given
+}
+
+test "the tangle has the towns evenly around a ring from A on, and enough crossings" {
+  (seed, count) = (u64(each(0..5)), each(4..=10))
+  tangle = read_panel(puzzle_page(maker.make(seed, count).puzzle, seed), "tangle")
+  middle = number(tangle.all_of("rect")[0], "width") / 2
+  radius = F64(middle - tangle.discs[0].1)
+  for town, (x, y) in tangle.discs {
+    angle = (360.0 * F64(town) / F64(count)).to_radians()
+    expect (F64(x - middle) - radius * angle.sin()).abs() < 1.0
+    expect (F64(middle - y) - radius * angle.cos()).abs() < 1.0
+    expect tangle.town_at((x, y)) == town and town_of(tangle.names[town]) == town
+  }
+
+  expect model.crossings(tangle.discs, tangle.flights()) >= count - 3
+}
+
+// The top left corner of a panel on its page. A panel is only ever moved, and never stretched.
+fn Panel.corner(self) -> (Int, Int) {
+  moved = @shapes[0].get("transform")?.strip_prefix("translate(")?.strip_suffix(")") else ""
+  [x, y] = moved.words().map(word => word.to_int() else panic("a panel is moved oddly"))
+    else panic("a panel isn't just moved")
+  (x, y)
+}
+
+test "both pages have the tangle beside the map, and say at the foot how to make them again" {
+  (seed, count) = (each(u64(0), 407, u64.max_value()), each(4..=10))
+  solved = maker.make(seed, count)
+  for svg in [puzzle_page(solved.puzzle, seed), key_page(solved, seed)] {
+    (tangle, map) = (read_panel(svg, "tangle"), read_panel(svg, "map"))
+    expect svg.contains(">No. {seed} · {count} towns · {tangle.lines.size} flights</text>")
+
+    :start(sheet) = html.tokens(svg)[0] else panic("a page begins with its svg tag")
+    (wide, high) = position(sheet, "width", "height")
+    expect sheet.get("viewBox") == "0 0 {wide} {high}"
+
+    (left, right, side) = (tangle.corner(), map.corner(), number(map.all_of("rect")[0], "width"))
+    expect 0 <= left.0 and left.0 + side <= right.0 and right.0 + side <= wide
+    expect 0 <= left.1 == right.1 and right.1 + side <= high
+
+    reach = map.tower_reach(svg)
+    for (x, y) in map.discs + tangle.discs { expect F64(min(min(x, y), side - max(x, y))) > reach }
   }
 }
