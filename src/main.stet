@@ -33,17 +33,22 @@ fn main() -> u8 {
 }
 
 fn run(options: Options) {
+  refuse_shared_file(options)
+  seed = options.seed else u64(Random.below(random_seeds))
+  solved = maker.make(seed, options.towns)
+  io.save_or_print(options.out?.path(), add => add(pages.puzzle_page(solved.puzzle, seed)))
+  if options.key is some(file) {
+    // A link that led nowhere before may lead to the puzzle now.
+    refuse_shared_file(options)
+    io.save_or_print(file.path(), add => add(pages.key_page(solved, seed)))
+  }
+}
+
+fn refuse_shared_file(options: Options) {
   // Unlike `is_same_file`, this also recognizes a file that doesn't exist yet.
   if options.out is some(out)
       and options.key is some(key)
       and io.is_within(key.path(), out.path()) {
     fail cli.invalid("airships", "--out and --key need separate files")
-  }
-
-  seed = options.seed else u64(Random.below(random_seeds))
-  solved = maker.make(seed, options.towns)
-  io.save_or_print(options.out?.path(), add => add(pages.puzzle_page(solved.puzzle, seed)))
-  if options.key is some(file) {
-    io.save_or_print(file.path(), add => add(pages.key_page(solved, seed)))
   }
 }

@@ -10,3 +10,15 @@ grep -q '10 towns' saved.svg
 code=0
 "$PROGRAM" --towns 11 2> err || code=$?
 test "$code" = 2
+
+# A link to a file that isn't there yet makes two names for one file. The key mustn't take the
+# puzzle's place, whichever of the two is the link.
+for names in "puzzle.svg key.svg" "key.svg puzzle.svg"; do
+  rm -f puzzle.svg key.svg
+  ln -s $names
+  code=0
+  "$PROGRAM" --towns 10 --seed 1 --out puzzle.svg --key key.svg 2> err || code=$?
+  test "$code" = 2
+  grep -q 'need separate files' err
+  cmp printed.svg puzzle.svg
+done
