@@ -1,5 +1,5 @@
 // These tests run the real main on a simulated machine.
-import server/scenarios { CommandResult, read_file, run_command }
+import server/scenarios { CommandResult, read_file, run_command, write_file }
 
 fn with_tool(scene: fn()) { scenarios.run(main, autostart: false, scene) }
 
@@ -54,5 +54,45 @@ test "the key isn't saved over the puzzle" with scenarios {
     }
 
     expect read_file("p.svg") is none
+  })
+}
+
+test "files that are already there are replaced" with scenarios {
+  with_tool(() => {
+    for file in ["p.svg", "k.svg"] { write_file(file, "longer than a page ".repeat(2000)) }
+
+    expect run_command("-s 3 -n 5 -o p.svg -k k.svg") == CommandResult {}
+    expect read_file("p.svg") == puzzle_svg(3, 5)
+    expect read_file("k.svg") == pages.key_page(maker.make(3, 5), 3)
+  })
+}
+
+test "the puzzle stays if its key can't be saved, and there's no key without its puzzle"
+    with scenarios {
+  with_tool(() => {
+    expect run_command("-s 3 -n 5 -o p.svg -k nowhere/k.svg") == CommandResult {
+      exit_code: 1,
+      stderr: "airships: \"nowhere/k.svg\": no such file or folder\n",
+    }
+
+    expect read_file("p.svg") == puzzle_svg(3, 5)
+
+    expect run_command("-s 3 -n 5 -o nowhere/p.svg -k k.svg").exit_code == 1
+    expect read_file("k.svg") is none
+  })
+}
+
+test "with no number, each run makes another puzzle, and its key is for that one" with scenarios {
+  with_tool(() => {
+    var seeds = Set<u64>()
+    for _ in 0..5 {
+      printed = run_command("-n 5 -k k.svg").stdout
+      seed = printed.cut_text("No. ").1?.cut('<').0.to_u64() else panic("the page has no number")
+      expect printed == puzzle_svg(seed, 5)
+      expect read_file("k.svg") == pages.key_page(maker.make(seed, 5), seed)
+      seeds.add(seed)
+    }
+
+    expect seeds.size == 5
   })
 }
