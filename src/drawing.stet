@@ -1,6 +1,6 @@
 // Draws the two panels of a page: the tangle and the map. Each is a square with its corner at 0, 0.
 import markup
-import ./geometry { Point, grid_size }
+import ./geometry { Point, grid_size, keeps_clear, spot }
 import ./lettering { Pixel, Sheet, around }
 import ./puzzle { Label, Route }
 import ./solver { Solved }
@@ -71,6 +71,35 @@ fn named_tower(edit sheet: Sheet, at: Pixel, name: Str, kind: Str) -> Html {
 
 fn pixel_of(point: Point) -> Pixel {
   Pixel { x: margin + point.x * square, y: margin + point.y * square }
+}
+
+// The map is drawn as an exact enlargement, so routes meet on the page just where they do on the
+// grid.
+pub proof fn drawing_keeps_meetings(
+  a: Point,
+  b: Point,
+  c: Point,
+  d: Point,
+  s: Int,
+  t: Int,
+  whole: Int,
+) {
+  claim geometry.meet_at(a, b, c, d, s, t, whole)
+    == (spot(pixel_of(a).x, pixel_of(b).x, s, whole) == spot(pixel_of(c).x, pixel_of(d).x, t, whole)
+      and spot(pixel_of(a).y, pixel_of(b).y, s, whole)
+        == spot(pixel_of(c).y, pixel_of(d).y, t, whole))
+}
+
+// In pixels, a route that keeps clear stays two of a disc's radii from that tower's center.
+pub proof fn drawing_keeps_clearance(a: Point, b: Point, tower: Point, part: Int, whole: Int) {
+  require keeps_clear(a, b, tower), 0 <= part <= whole
+
+  spec dx = spot(pixel_of(a).x, pixel_of(b).x, part, whole) - pixel_of(tower).x * whole
+  spec dy = spot(pixel_of(a).y, pixel_of(b).y, part, whole) - pixel_of(tower).y * whole
+  spec least = 2 * disc_radius * whole
+  claim dx * dx + dy * dy >= least * least
+
+  geometry.clear_at_every_spot(a, b, tower, part, whole)
 }
 
 fn grid() -> Html {

@@ -18,6 +18,8 @@ data Content { title: Str, first_line: Str, second_line: Str, map_caption: Str, 
 
 // This isn't given the answer, so it can't give it away.
 pub fn puzzle_page(shown: Puzzle, seed: u64) -> Text {
+  claim solver.answers never called  // Nor does it work the answer out.
+
   towns = town_names(shown, seed)
   page(shown, seed, Content {
     title: "Uncross the Airship Routes",
