@@ -4,12 +4,21 @@ import random
 import ./network
 import ./puzzle { Label, Puzzle, Route }
 import ./solver { Solved }
-import ./towers { TownCount }
+import ./towers { TownCount, are_spaced, reach_each_side }
+
+// Those of the other rules in NOTES.md that are proved. finished.tests tries them all.
+spec fn is_well_made(made: Puzzle) -> Bool {
+  count = made.towers.points.size
+  1 <= made.labels.size <= 3
+    and (count > 6 or made.labels.size <= 2)
+    and are_spaced(made.towers.points)
+    and reach_each_side(made.towers.points)
+}
 
 // The same seed and count always give the same puzzle.
 pub fn make(seed: u64, count: TownCount) -> Solved {
   claim result.puzzle.size() == count
-  claim 1 <= result.puzzle.labels.size <= 3
+  claim is_well_made(result.puzzle)
 
   var rng = random.new(seed)
   loop {
@@ -21,7 +30,7 @@ pub fn make(seed: u64, count: TownCount) -> Solved {
 
 // Returns none if this try makes a poor puzzle.
 fn draft(edit rng: random.Rng, count: TownCount) -> Puzzle? {
-  claim if result is some(made) { made.size() == count and 1 <= made.labels.size <= 3 }
+  claim if result is some(made) { made.size() == count and is_well_made(made) }
 
   map = towers.scatter(edit rng, count)
   var answer = List.filled_by(count, tower => Int(tower))

@@ -28,14 +28,32 @@ pub fn Towers.of(take points: List<Point>) -> Towers? {
   if has_clear_lines(points) { Towers { points } } else { none }
 }
 
+// These two take their numbers from NOTES.md and not from the code, so that they can't change with
+// it.
+pub spec fn are_spaced(points: [Point]) -> Bool {
+  every a in 0..points.size {
+    every b in 0..a { squared_distance(points[a], points[b]) >= 3 * 3 }
+  }
+}
+
+pub spec fn reach_each_side(points: [Point]) -> Bool {
+  (any point in points { point.x <= 2 })
+    and (any point in points { grid_size - point.x <= 2 })
+    and (any point in points { point.y <= 2 })
+    and (any point in points { grid_size - point.y <= 2 })
+}
+
 // Returns towers that fill the map, in reading order.
 pub fn scatter(edit rng: random.Rng, count: TownCount) -> Towers {
   claim result.points.size == count
+  claim are_spaced(result.points) and reach_each_side(result.points)
 
   loop {
     points = try_points(edit rng, count)
     if points.size == count and fills_map(points) and has_inland_towers(points) {
+      spec unsorted = points
       in_order = points.sorted_by(point => (point.y, point.x))
+      proof permutation_all_pairs(in_order, unsorted, (a, b) => squared_distance(a, b) >= 3 * 3)
       return Towers.of(in_order) else panic("each point had room when it was added")
     }
   }
@@ -43,12 +61,19 @@ pub fn scatter(edit rng: random.Rng, count: TownCount) -> Towers {
 
 // Adds points at random, until there are `count` or the map has no room for another.
 fn try_points(edit rng: random.Rng, count: TownCount) -> List<Point> {
+  claim are_spaced(result)
+
   var free = List<Point>(), points = List<Point>()
   for y in 0..=grid_size {
     for x in 0..=grid_size { free.push(Point { x, y }) }
   }
 
   while points.size < count and rng.choice(free) is some(chosen) {
+    invariant are_spaced(points)
+    invariant every spot in free {
+      every point in points { squared_distance(point, spot) >= 3 * 3 }
+    }
+
     free.retain(spot => leaves_room(points, chosen, spot))
     points.push(chosen)
   }
