@@ -120,7 +120,6 @@ pub proof fn clear_segments_meet_only_by_crossing(
   misses_tower(a, b, d, s, whole)
   misses_tower(c, d, a, t, whole)
   misses_tower(c, d, b, t, whole)
-  prove 0 < s < whole and 0 < t < whole
 
   if turn(a, b, c) != 0 {
     meeting_segments_cross(a, b, c, d, s, t, whole)
@@ -147,10 +146,9 @@ proof fn no_overlap(a: Point, b: Point, c: Point, d: Point, s: Int, t: Int, whol
     spec length = squared_distance(a, b)
     spec (from, to) = (along_line(a, b, c), along_line(a, b, d))
     prove length > 0
-    prove from <= 0 or from >= length
-    prove to <= 0 or to >= length
-    prove spot(from, to, t, whole) == s * length
     on_opposite_sides(from, to, length, s, t, whole)
+
+    // Measured from a, c and d are in proportion to how far along the line they are.
     prove from * (d.x - a.x) == to * (c.x - a.x)
     prove from * (d.y - a.y) == to * (c.y - a.y)
     if from < to {

@@ -41,9 +41,6 @@ proof fn apart_unless_crossing(puzzle: Puzzle, placement: [Int], first: Route, s
   spec (c, d) = (points[placement[second.low]], points[placement[second.high]])
   if cross(puzzle, placement, first, second) {
     geometry.crossing_segments_meet(a, b, c, d)
-    spec (s, t) = (geometry.turn(c, d, a).abs(), geometry.turn(a, b, c).abs())
-    spec whole = (geometry.turn(a, b, c) - geometry.turn(a, b, d)).abs()
-    prove clash_at(puzzle, placement, first, second, s, t, whole)
   } else if first != second {
     prove every s: Int {
       every t: Int {

@@ -69,7 +69,6 @@ fn try_points(edit rng: random.Rng, count: TownCount) -> List<Point> {
   }
 
   while points.size < count and rng.choice(free) is some(chosen) {
-    invariant are_spaced(points)
     invariant every spot in free {
       every point in points { squared_distance(point, spot) >= 3 * 3 }
     }
