@@ -28,7 +28,8 @@
 - The tangle has the towns around a ring from A on, with at least as many crossings as towns, less
   three.
 - Each town has its own initial, which is what the reader writes in a tower.
-- On the key, a name goes where there's most room beside its tower. Rarely, that's over a route.
+- On the key, a name goes where there's most room beside its tower. Rarely, that's over a route,
+  a little past the map's frame, or nearer another tower.
 - `--out` and `--key` can't name the same file. Either replaces a file that's already there. If one
   is a link to the other, which doesn't exist yet, the puzzle is written and the key is then refused.
 - The puzzle is written before the key, and stays if the key can't be saved.

@@ -24,22 +24,41 @@ be written.
 
 ## How sure it is
 
+The rules are in NOTES.md. src/rules.stet states the first five as the proofs use them.
+
 **Proved**
 - The search finds every answer to a puzzle, and nothing else. An answer gives each tower exactly
-  one town, keeps the labels, and has no routes that cross.
+  one town, keeps the labels, and has no two routes that cross, touch or overlap, except at a town
+  that they both serve.
 - The crossing test, which uses only whole numbers, is right. Routes that it says cross do meet
-  between their ends, and it misses none that meet there at an angle.
-- A route that passes the clearance test is at least one grid square from the tower all along its
-  length.
+  between their ends, and on a map that passes the clearance test, no others meet away from a town
+  that they share.
+- On such a map, the line between any two towers is at least one grid square from every other tower,
+  all along its length.
+- Towers are at least three squares apart.
+- Turning grid positions into pixels changes nothing about which routes meet, and leaves a route two
+  radii of a tower's disc from any third tower's center. The proof stops at those numbers: that the
+  SVG uses them, and the towers' legs and the widths of lines, are only tested.
+- The code that draws the puzzle page isn't given the answer, and never runs the search. That the
+  answer can't be guessed from the page is only tested.
 
 **Checked on every run,** where it's proved that no puzzle gets past without it
 - The search is run on the finished puzzle, and has to find exactly one answer. That is the key.
 - The line between every two towers, used or not, has to pass the clearance test for every other.
-- The puzzle has to have as many towns as were asked for, and one to three labels.
+- The puzzle has to have as many towns as were asked for, towers near each side of the map, and one
+  to three labels, or at most two on six towns or fewer.
 
 **Only tested**
-- The drawing. Tests read the SVG back, solve what's drawn by trying every order, and check that the
-  key is uncrossed and that the puzzle page shows no more than the labels.
-- That every label is needed, the network is in one piece, and the tangle has crossings.
-- That the maker, which retries until it has a good puzzle, gets there. Ten towns take about 40 ms.
+- That a number gives the puzzle that it always gave. 52 numbers are pinned at each size, with their
+  names and answers.
+- That no town has a usual tower, over 40 puzzles of each size and 1,000 of four towns.
+- The drawing. Tests read the SVG back, and with up to eight towns solve what's drawn by trying every
+  order. At every size they measure the clearance, and check that the key is uncrossed, that just the
+  given towers are filled, that the puzzle's map shows no more than the labels, and that the foot is
+  right. They don't render it, so where the names fall is tested only on a few examples.
+- That no fewer labels would do, the network is in one piece, every town has two flights, the map
+  has its inland towers, and the tangle has its crossings. The maker retries for the last two, but no
+  proof says so.
+- That the maker, which retries until it has a good puzzle, gets there, and passes the checks above.
+  Ten towns take about 40 ms.
 - The options and the saving of files.
