@@ -1,7 +1,7 @@
 // Shows that `solves`, which is what the search is proved against, means the same as `is_answer`.
 part of rules
 
-proof fn solves_means_answer(puzzle: Puzzle, placement: [Int]) {
+pub proof fn solves_means_answer(puzzle: Puzzle, placement: [Int]) {
   claim solves(puzzle, placement) == is_answer(puzzle, placement)
 
   if solves(puzzle, placement) {

@@ -32,7 +32,10 @@ pub fn Towers.of(take points: List<Point>) -> Towers? {
 // it.
 pub spec fn are_spaced(points: [Point]) -> Bool {
   every a in 0..points.size {
-    every b in 0..a { squared_distance(points[a], points[b]) >= 3 * 3 }
+    every b in 0..a {
+      (dx, dy) = (points[a].x - points[b].x, points[a].y - points[b].y)
+      dx * dx + dy * dy >= 3 * 3
+    }
   }
 }
 
