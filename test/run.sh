@@ -22,3 +22,8 @@ for names in "puzzle.svg key.svg" "key.svg puzzle.svg"; do
   grep -q 'need separate files' err
   cmp printed.svg puzzle.svg
 done
+
+# The key can go down a pipe while the puzzle is saved, as with `--key >(command)`.
+"$PROGRAM" --towns 10 --seed 1 --out beside-pipe.svg --key /dev/fd/3 3>&1 > /dev/null | cat > piped.svg
+cmp printed.svg beside-pipe.svg
+grep -q 'The Key' piped.svg
