@@ -45,10 +45,12 @@ fn run(options: Options) {
 }
 
 fn refuse_shared_file(options: Options) {
-  // Unlike `is_same_file`, this also recognizes a file that doesn't exist yet.
-  if options.out is some(out)
-      and options.key is some(key)
-      and io.is_within(key.path(), out.path()) {
+  if options.out is some(out) and options.key is some(key) and is_one_file(key.path(), out.path()) {
     fail cli.invalid("airships", "--out and --key need separate files")
   }
+}
+
+fn is_one_file(key: Path, out: Path) -> Bool {
+  // Only `is_within` recognizes a file that doesn't exist yet, but it fails on a pipe.
+  if io.exists(key) or io.exists(out) { io.is_same_file(key, out) } else { io.is_within(key, out) }
 }
