@@ -27,3 +27,10 @@ done
 "$PROGRAM" --towns 10 --seed 1 --out beside-pipe.svg --key /dev/fd/3 3>&1 > /dev/null | cat > piped.svg
 cmp printed.svg beside-pipe.svg
 grep -q 'The Key' piped.svg
+
+# The key mustn't take the place of a puzzle that's printed to a file.
+code=0
+"$PROGRAM" --towns 10 --seed 1 --key both.svg > both.svg 2> err || code=$?
+test "$code" = 2
+grep -q 'need separate files' err
+test ! -s both.svg
