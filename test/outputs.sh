@@ -47,4 +47,26 @@ for files in missing empty; do
   done
 done
 
+# Pages that are sent to one place are refused. What's left there is nothing, or just the puzzle.
+check_refused() {
+  try "$@"
+  [ "$code" = 2 ] && [[ $errors == *'need separate files'* ]] || wrong "it isn't refused"
+  [ ! -s run/a ] || cmp -s puzzle.svg run/a || wrong "the key is in the puzzle's file"
+}
+
+for files in missing empty; do
+  for puzzle in "${puzzle_ways[@]}"; do
+    for key in "${key_ways[@]}"; do
+      check_refused "$files" "${puzzle//FILE/a} ${key//FILE/a}"
+    done
+  done
+done
+
+# Two pages down one pipe wouldn't be an SVG document.
+for puzzle in '' '--out /dev/stdout' '--out /dev/fd/3'; do
+  for key in '--key /dev/stdout' '--key /dev/fd/3'; do
+    check_refused missing "$puzzle $key > >(cat >a) 3>&1"
+  done
+done
+
 exit "$failed"
