@@ -30,6 +30,8 @@
 - Each town has its own initial, which is what the reader writes in a tower.
 - On the key, a name goes where there's most room beside its tower. Rarely, that's over a route,
   a little past the map's frame, or nearer another tower.
-- `--out` and `--key` can't name the same file. Either replaces a file that's already there. If one
-  is a link to the other, which doesn't exist yet, the puzzle is written and the key is then refused.
+- The key can't go to the same file or pipe as the puzzle, whether that's saved or printed. If one
+  name is a link to the other, which doesn't exist yet, the puzzle is written and the key is then
+  refused. Where a pipe leads can't be seen, so `--key f.svg | cat > f.svg` isn't refused.
+- `--out` and `--key` replace a file that's already there.
 - The puzzle is written before the key, and stays if the key can't be saved.

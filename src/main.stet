@@ -45,8 +45,9 @@ fn run(options: Options) {
 }
 
 fn refuse_shared_file(options: Options) {
-  if options.out is some(out) and options.key is some(key) and is_one_file(key.path(), out.path()) {
-    fail cli.invalid("airships", "--out and --key need separate files")
+  out: Path = options.out?.path() else "/dev/stdout"
+  if options.key is some(key) and is_one_file(key.path(), out) {
+    fail cli.invalid("airships", "the puzzle and the key need separate files")
   }
 }
 

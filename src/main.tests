@@ -50,7 +50,7 @@ test "the key isn't saved over the puzzle" with scenarios {
   with_tool(() => {
     expect run_command("-o p.svg -k {each("p.svg", "./p.svg")}") == CommandResult {
       exit_code: 2,
-      stderr: "airships: --out and --key need separate files (see --help)\n",
+      stderr: "airships: the puzzle and the key need separate files (see --help)\n",
     }
 
     expect read_file("p.svg") is none
