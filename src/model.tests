@@ -59,6 +59,10 @@ fn area(a: (Int, Int), b: (Int, Int), c: (Int, Int)) -> Int {
   (a.0 * (b.1 - c.1) + b.0 * (c.1 - a.1) + c.0 * (a.1 - b.1)).abs()
 }
 
+pub fn distance(a: (Int, Int), b: (Int, Int)) -> F64 {
+  F64((a.0 - b.0).pow(2) + (a.1 - b.1).pow(2)).sqrt()
+}
+
 // Measures in floating point, so that it shares no formula with the code.
 fn distance_from_segment(a: (Int, Int), b: (Int, Int), tower: (Int, Int)) -> F64 {
   (dx, dy) = (F64(b.0 - a.0), F64(b.1 - a.1))
@@ -79,6 +83,16 @@ pub fn closest_pass(towers: [(Int, Int)]) -> F64 {
   }
 
   closest
+}
+
+// Whether a name that's centered at `at` is all inside a square panel, at 8 by 14 pixels a letter.
+pub fn is_in_frame(name: Str, at: (Int, Int), side: Int) -> Bool {
+  min(at.0, side - at.0) >= 4 * name.size and min(at.1, side - at.1) >= 7
+}
+
+// The towers that a reader could take a name to belong to, which is more than one if there's a tie.
+pub fn nearest_towers(towers: [(Int, Int)], at: (Int, Int)) -> List<(Int, Int)> {
+  towers.filter(tower => towers.all(other => distance(at, tower) <= distance(at, other)))
 }
 
 pub fn is_in_one_piece(routes: [(Int, Int)], count: Int) -> Bool {

@@ -110,10 +110,6 @@ fn leg_ends(struts: html.Tag) -> List<(Int, Int)> {
   ends
 }
 
-fn distance(a: (Int, Int), b: (Int, Int)) -> F64 {
-  F64((a.0 - b.0).pow(2) + (a.1 - b.1).pow(2)).sqrt()
-}
-
 // The farthest that any tower's ink gets from its center.
 fn Panel.tower_reach(self, svg: Str) -> F64 {
   var reach = 0.0
@@ -121,7 +117,7 @@ fn Panel.tower_reach(self, svg: Str) -> F64 {
   for i, disc in @all_of("circle") {
     reach = max(reach, F64(number(disc, "r")) + half_stroke(svg, disc))
     for end in leg_ends(legs[i]) {
-      reach = max(reach, distance(end, @discs[i]) + half_stroke(svg, legs[i]))
+      reach = max(reach, model.distance(end, @discs[i]) + half_stroke(svg, legs[i]))
     }
   }
 
@@ -214,6 +210,28 @@ test "the filled towers on both pages are just those that were given" {
       expect letters.all(letter => style_of(svg, letter, "fill") != paint)
     }
   }
+}
+
+fn check_names(seed: u64, count: Int) {
+  solved = maker.make(seed, count)
+  for svg in [puzzle_page(solved.puzzle, seed), key_page(solved, seed)] {
+    map = read_panel(svg, "map")
+    for i, text in map.all_of("text").filter(tag => tag.get("class") == "name") {
+      (name, at) = (map.names[i], position(text, "x", "y"))
+      expect model.is_in_frame(name, at, number(map.all_of("rect")[0], "width"))
+      expect model.nearest_towers(map.discs, at).map(tower => map.town_at(tower)) == [town_of(name)]
+    }
+  }
+}
+
+test "a name stays inside the frame, where its tower is hemmed in at the map's side" {
+  (seed, count) = each((1566, 10), (2347, 6))
+  check_names(u64(seed), count)
+}
+
+test "a name stays nearest its own tower, where the only room is toward another" {
+  (seed, count) = each((1212, 10), (1629, 8))
+  check_names(u64(seed), count)
 }
 
 test "nothing on the puzzle's map tells one blank tower from another" {
