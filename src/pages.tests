@@ -224,6 +224,10 @@ fn check_names(seed: u64, count: Int) {
   }
 }
 
+test "on both pages, each name is inside the map's frame and nearest its own tower" {
+  check_names(u64(each(0..5)), each(4..=10))
+}
+
 test "a name stays inside the frame, where its tower is hemmed in at the map's side" {
   (seed, count) = each((1566, 10), (2347, 6))
   check_names(u64(seed), count)
