@@ -28,8 +28,8 @@
 - The tangle has the towns around a ring from A on, with at least as many crossings as towns, less
   three.
 - Each town has its own initial, which is what the reader writes in a tower.
-- On the key, a name goes where there's most room beside its tower. Rarely, that's over a route,
-  a little past the map's frame, or nearer another tower.
+- A name on a map is inside the frame, and centered nearer its own tower than any other. Within that
+  it goes where there's most room, which on the key may be over a route.
 - The key can't go to the same file or pipe as the puzzle, whether that's saved or printed. If one
   name is a link to the other, which doesn't exist yet, the puzzle is written and the key is then
   refused. Where a pipe leads can't be seen, so `--key f.svg | cat > f.svg` isn't refused.

@@ -22,6 +22,8 @@ pub fn around(center: Pixel, x_radius: Int, y_radius: Int, index: Int, count: In
 
 fn nearest(value: F64) -> Int { value.round().to_int() else panic("a position is finite") }
 
+fn squared_distance(a: Pixel, b: Pixel) -> Int { (a.x - b.x).pow(2) + (a.y - b.y).pow(2) }
+
 data Area { center: Pixel, half_width: Int, half_height: Int }
 
 // The space between two areas, which is negative if they overlap.
@@ -33,10 +35,14 @@ fn Area.gap(self, other: Area) -> Int {
 }
 
 // What has been drawn so far on a square panel.
-pub type Sheet { size: Int, taken: List<Area> }
+pub type Sheet { size: Int, towers: List<Pixel>, taken: List<Area> }
 
 pub fn Sheet.new(size: Int, towers: [Pixel]) -> Sheet {
-  Sheet { size, taken: towers.map(center => Area { center, half_width: 13, half_height: 13 }) }
+  Sheet {
+    size,
+    towers,
+    taken: towers.map(center => Area { center, half_width: 13, half_height: 13 }),
+  }
 }
 
 // A line is kept as a row of dots, much closer together than a name is high.
@@ -53,6 +59,7 @@ pub fn Sheet.add_line(edit self, from: Pixel, to: Pixel) {
 }
 
 // Returns the center of the name: below its tower if there's room, and else where there's most.
+// It may have to lie over a route, but it stays on the panel and nearest its own tower.
 pub fn Sheet.add_name(edit self, tower: Pixel, name: Str) -> Pixel {
   half_width = name.size * letter_width / 2
   var choices = List<Area>()
@@ -65,21 +72,30 @@ pub fn Sheet.add_name(edit self, tower: Pixel, name: Str) -> Pixel {
       direction,
       directions,
     )
-    choices.push(Area { center, half_width, half_height })
+    area = Area { center, half_width, half_height }
+    if @room_to_edge(area) >= 0 and @is_nearest(tower, center) { choices.push(area) }
   }
 
-  best = choices.min_by(area => -min(@room(area), ample_room)) else panic("there are directions")
+  best = choices.min_by(area => -min(@room(area), ample_room))
+    else panic("the map's margin and spacing leave room below every tower")
   @taken.push(best)
   best.center
 }
 
+fn Sheet.is_nearest(self, tower: Pixel, to: Pixel) -> Bool {
+  @towers.all(other => other == tower or squared_distance(tower, to) < squared_distance(other, to))
+}
+
 // The space between an area and the nearest thing to it, which may be the panel's edge.
 fn Sheet.room(self, area: Area) -> Int {
-  var room = min(
+  var room = @room_to_edge(area)
+  for other in @taken { room = min(room, area.gap(other)) }
+  room
+}
+
+fn Sheet.room_to_edge(self, area: Area) -> Int {
+  min(
     min(area.center.x, @size - area.center.x) - area.half_width,
     min(area.center.y, @size - area.center.y) - area.half_height,
   )
-
-  for other in @taken { room = min(room, area.gap(other)) }
-  room
 }
