@@ -1,6 +1,13 @@
 # Notes
 
 ## Open questions about the spec
+- **Should four towns be offered?** Those puzzles can be answered without looking at the flights. The
+  given towers are always A and B, with D opposite A, or A and C, with B opposite A. That's against
+  rule 6, but mending it would change printed puzzles, against rule 7, so it's left. The alternatives
+  are to start at five towns, or to make new four-town puzzles under new numbers.
+- **May a name on the key lie over a route?** Taken as yes, where its tower is hemmed in. That's about
+  one key in 40, or one in 14 with ten towns. The alternative is to leave such a name out, as the
+  initial is in the tower.
 - **How close is "confusingly close"?** Taken as less than one square of the map's grid, which is
   about twice the radius of a drawn tower. "Possible route" is taken as the straight line between
   any two towers, whether or not the answer uses it.

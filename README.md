@@ -2,8 +2,8 @@
 
 Makes placement puzzles as SVG. A page shows a tangle of flights between towns, beside a map of
 mooring towers. The reader names the towers so that every flight can be drawn straight and no two
-cross. One to three towers are labeled already, as few as will leave just one answer. The key draws
-the clean network beside the tangle.
+cross. One to three towers are labeled already, as few as will leave just the key's answer. The key
+draws the clean network beside the tangle.
 
 ## Running it
 
@@ -19,8 +19,8 @@ the clean network beside the tangle.
 | `-k`, `--key FILE` | save the key too |
 
 Each page has its number and its count of towns at the foot. Give those two again to get the same
-puzzle, or a key that you didn't save. The exit code is 2 for a wrong option, and 1 if a page can't
-be written.
+puzzle, or a key that you didn't save. The exit code is 2 for a wrong option or a key that would go
+where the puzzle does, and 1 if a page can't be written.
 
 ## How sure it is
 
@@ -39,8 +39,8 @@ The rules are in NOTES.md. src/rules.stet states the first five as the proofs us
 - Turning grid positions into pixels changes nothing about which routes meet, and leaves a route two
   radii of a tower's disc from any third tower's center. The proof stops at those numbers: that the
   SVG uses them, and the towers' legs and the widths of lines, are only tested.
-- The code that draws the puzzle page isn't given the answer, and never runs the search. That the
-  answer can't be guessed from the page is only tested.
+- The code that draws the puzzle page isn't given the answer, and never runs the search. That
+  doesn't stop a reader from guessing: with four towns, the labels alone tell the answer (NOTES.md).
 
 **Checked on every run,** where it's proved that no puzzle gets past without it
 - The search is run on the finished puzzle, and has to find exactly one answer. That is the key.
@@ -55,10 +55,12 @@ The rules are in NOTES.md. src/rules.stet states the first five as the proofs us
 - The drawing. Tests read the SVG back, and with up to eight towns solve what's drawn by trying every
   order. At every size they measure the clearance, and check that the key is uncrossed, that just the
   given towers are filled, that the puzzle's map shows no more than the labels, and that the foot is
-  right. They don't render it, so where the names fall is tested only on a few examples.
+  right.
+- That a name on a map is inside the frame and nearest its own tower, on pages and on crowded maps.
+  The tests don't render it, so a name's width is an estimate.
 - That no fewer labels would do, the network is in one piece, every town has two flights, the map
   has its inland towers, and the tangle has its crossings. The maker retries for the last two, but no
   proof says so.
 - That the maker, which retries until it has a good puzzle, gets there, and passes the checks above.
   Ten towns take about 40 ms.
-- The options and the saving of files.
+- The options and the saving of files, with the pages sent to names, links, pipes and standard output.
