@@ -1,19 +1,7 @@
 # Notes
 
 ## Open questions about the spec
-- **Should four towns be offered?** Those puzzles can be answered without looking at the flights. The
-  given towers are always A and B, with D opposite A, or A and C, with B opposite A. That's against
-  rule 6, but mending it would change printed puzzles, against rule 7, so it's left. The alternatives
-  are to start at five towns, or to make new four-town puzzles under new numbers.
-- **May a name on the key lie over a route?** Taken as yes, where its tower is hemmed in. That's about
-  one key in 40, or one in 14 with ten towns. The alternative is to leave such a name out, as the
-  initial is in the tower.
-- **How close is "confusingly close"?** Taken as less than one square of the map's grid, which is
-  about twice the radius of a drawn tower. "Possible route" is taken as the straight line between
-  any two towers, whether or not the answer uses it.
-- **How many labels are "a few"?** Taken as one to three, and at most two on six towns or fewer.
-- **How few towns?** The spec gives only the most, ten. Fewer than four are refused, since routes
-  between three towers can't cross.
+None.
 
 ## Rules that must always hold
 1. Every tower gets exactly one town, and every town exactly one tower.
@@ -21,24 +9,63 @@
 3. There's no second answer. Any other way to name the towers breaks a label or crosses two routes.
 4. Whether two routes cross is decided exactly, from the whole-number positions that are drawn.
 5. No route that I could draw passes confusingly close to a third tower.
-6. The puzzle page shows every route and label, and gives away nothing more of the answer.
-7. A number and a count of towns give the same puzzle, with the same names, in every later version.
-   A key made today fits a page that's already printed.
+6. The puzzle page shows every route and label, and gives away nothing more of the answer. The one
+   exception is four towns, which are kept as a worked example.
+7. A number, a count of towns and a grade, or none, give the same puzzle, with the same names, in
+   every later version. A key made today fits a page that's already printed.
+8. A graded puzzle has one answer and exactly its printed grade, so its steps finish it without the
+   key.
+9. Every hint is true: each step places a town where the key has it, and each failure shown really
+   follows.
 
 ## Other rules
-- Every puzzle has a label: a network that fits its map in only one way without any is thrown away.
+### Puzzles
+- "Confusingly close" is less than one square of the map's grid, which is about twice the radius of a
+  drawn tower. A "possible route" is the straight line between any two towers, whether or not the
+  answer uses it.
+- Fewer than four towns are refused, since routes between three towers can't cross.
+- An ungraded puzzle has one to three labels, and at most two on six towns or fewer.
+- A graded puzzle has six to ten towns, and is made within two seconds. It labels up to half of them,
+  rounded up, and favors no initial. No label is spare: without any one, the grade would be harder.
+  A puzzle with a second answer needs the key, so it counts as beyond hard.
+- Each grade of a number is an unrelated puzzle, and so is the ungraded one. They share only the
+  towns' names, which go by the number alone.
+- Every puzzle has a label: a network that needs none is thrown away.
 - Routes that only share a tower don't cross.
 - Every town has at least two flights.
 - Towers are at least three squares apart, and come within two squares of each side of the map.
 - A map of six or seven towers has at least one inside the others, eight or nine have two, and ten
   have three.
+
+### Steps and grades
+- Towers are numbered from 1, top to bottom, then left to right. Labeled towns start placed, and a
+  route is drawn once both its towns are placed.
+- A *choice* puts an unplaced town at a blank tower without making drawn routes cross. A *step* takes
+  all the choices of one unplaced town or one blank tower, and places one. Their count is its width.
+- A step of width one is *forced*. A wider one is allowed only if all its choices but one fail. A
+  choice fails if making it, and then only forced steps, leaves some town or tower without a choice.
+  It's followed only to the first such moment.
+- The narrowest allowed step is always taken. In every tie, towns come before towers, each in order.
+  If no step is allowed, the first unplaced town is taken from the key.
+- The widest step gives the grade: easy for 1, medium for 2 or 3, and hard for more. A puzzle that
+  needs the key is beyond hard.
+
+### Pages
 - The tangle has the towns around a ring from A on, with at least as many crossings as towns, less
   three.
 - Each town has its own initial, which is what the reader writes in a tower.
 - A name on a map is inside the frame, and centered nearer its own tower than any other. Within that
   it goes where there's most room, which on the key may be over a route.
-- The key can't go to the same file or pipe as the puzzle, whether that's saved or printed. If one
-  name is a link to the other, which doesn't exist yet, the puzzle is written and the key is then
-  refused. Where a pipe leads can't be seen, so `--key f.svg | cat > f.svg` isn't refused.
+- Both pages of a graded puzzle end their foot with the grade, and both maps have each tower's number
+  beside it: inside the frame, nearest that tower, and clear of towers, names and other numbers. On
+  the key, a number may lie over a route. An ungraded puzzle's pages have neither, though its hints
+  number the towers in the same way.
+
+### Outputs
+- No two of the puzzle, the key and the hints can go to the same file or pipe, whether they're saved
+  or printed. If the puzzle's name or the key's is a link to the other, which doesn't exist yet, the
+  puzzle is written and the key is then refused. Where a pipe leads can't be seen, so
+  `--key f.svg | cat > f.svg` isn't refused.
 - `--out` and `--key` replace a file that's already there.
-- The puzzle is written before the key, and stays if the key can't be saved.
+- The puzzle is written first, then the key, and then the hints. If one can't be written, those
+  before it stay, and those after it aren't written.
