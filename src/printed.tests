@@ -2,11 +2,12 @@
 // the foot. So a failure here means that those keys would no longer fit. Mend the code, and leave
 // the expected values alone.
 //
-// Only the puzzles and their names are pinned. The style of a page is free to change.
+// Only the last test pins the look of a page, which is free to change if the owner asks for that.
 import codec
 import sha256
 import ./maker
 import ./names
+import ./pages
 import ./towers { TownCount }
 
 fn written_out(seed: u64, count: TownCount) -> Text {
@@ -53,4 +54,17 @@ test "so are 52 puzzles of each size" {
   )
 
   expect fingerprint(count) == expected
+}
+
+test "ungraded pages are what they were before there were grades, byte for byte" {
+  set_time_limit(120s)
+  var drawn = ""
+  for count in 4..=10 {
+    for seed in u64(0)..3 {
+      solved = maker.make(seed, count)
+      drawn += pages.puzzle_page(solved.puzzle, seed) + pages.key_page(solved, seed)
+    }
+  }
+
+  expect codec.hex(sha256.sha256(drawn)[..8]) == "d6d21736c28bc8ab"
 }
