@@ -8,6 +8,11 @@ import ./towers { Towers }
 // Joins two towns.
 pub data Route { low: Size, high: Size } where low < high
 
+// Returns none if the route doesn't serve this town.
+pub fn Route.other_end(self, town: Size) -> Size? {
+  if @low == town { @high } else if @high == town { @low } else { none }
+}
+
 // Says that a town is at a tower.
 pub data Label { town: Size, tower: Size }
 
