@@ -21,6 +21,15 @@ pub fn open_subjects(puzzle: Puzzle, placed: [Label]) -> List<Subject> {
   (towns + towers).filter(subject => is_open(placed, subject))
 }
 
+// Returns none once the puzzle is finished.
+pub fn first_unplaced(puzzle: Puzzle, placed: [Label]) -> Size? {
+  for town in 0..puzzle.size() {
+    if is_open(placed, :town(town)) { return town }
+  }
+
+  none
+}
+
 fn is_open(placed: [Label], subject: Subject) -> Bool {
   not placed.any(label => subject.is_in(label))
 }

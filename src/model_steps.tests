@@ -35,8 +35,8 @@ fn initial(town: Int) -> Text { "ABCDEFGHIJ"[town..town + 1] }
 
 pub fn words(choice: (Int, Int)) -> Text { "{initial(choice.0)} at {choice.1 + 1}" }
 
-// An unplaced town or a blank tower, with what's said if it has no choice.
-data Open { choices: List<(Int, Int)>, if_none: Text }
+// An unplaced town or a blank tower, with what's said if it has no choice, or just one.
+data Open { choices: List<(Int, Int)>, if_none: Text, if_one: Text }
 
 fn Position.open(self) -> List<Open> {
   numbers = List.filled_by(@towers.size, number => Int(number))
@@ -46,6 +46,7 @@ fn Position.open(self) -> List<Open> {
     found.push(Open {
       choices: numbers.filter(tower => fits[town][tower]).map(tower => (town, tower)),
       if_none: "no tower for {initial(town)}",
+      if_one: "its only tower",
     })
   }
 
@@ -53,6 +54,7 @@ fn Position.open(self) -> List<Open> {
     found.push(Open {
       choices: numbers.filter(town => fits[town][tower]).map(town => (town, tower)),
       if_none: "no town for {tower + 1}",
+      if_one: "the only town that fits",
     })
   }
 
@@ -70,4 +72,51 @@ pub fn Position.failure(self, choice: (Int, Int)) -> Text? {
   if all.first_where(open => open.choices.size == 0) is some(stuck) { return stuck.if_none }
   forced = (try all.first_where(open => open.choices.size == 1)).choices[0]
   "{words(forced)}, {try next.failure(forced)}"
+}
+
+// The choice that the next step places, and the lines that say why. There's one for each choice.
+fn Position.step(self) -> ((Int, Int), List<Text>)? {
+  all = @open()
+  for width in 1..=@towers.size {
+    for open in all.filter(each => each.choices.size == width) {
+      if width == 1 {
+        return (open.choices[0], ["{words(open.choices[0])}: {open.if_one}."])
+      }
+
+      var lines = List<Text>(), left = List<(Int, Int)>()
+      for choice in open.choices {
+        match @failure(choice) {
+          some(how) => lines.push("{words(choice)}? Then {how}.")
+          none => left.push(choice)
+        }
+      }
+
+      if left.size == 1 { return (left[0], lines + ["So {words(left[0])}."]) }
+    }
+  }
+
+  none
+}
+
+pub data Working { grade: Text, order: List<(Int, Int)>, lines: List<Text> }
+
+pub fn work_out(shown: Puzzle, key: [Int]) -> Working {
+  var position = start_of(shown), order = List<(Int, Int)>(), lines = List<Text>()
+  var widest = 0, used_key = false
+  while position.placed.find_where(at => at is none) is some(town) {
+    if position.step() is some((choice, reasons)) {
+      order.push(choice)
+      lines.append(reasons)
+      widest = max(widest, reasons.size)
+    } else {
+      order.push((town, key[town]))
+      lines.push("The key has {words((town, key[town]))}.")
+      used_key = true
+    }
+
+    position = position.after(order[order.size - 1])
+  }
+
+  by_width = if widest > 3 { "hard" } else if widest > 1 { "medium" } else { "easy" }
+  Working { grade: if used_key { "beyond hard" } else { by_width }, order, lines }
 }
