@@ -79,16 +79,15 @@ pub data Failure { choice: Label, forced: List<Label>, stuck: Subject }
 
 // Returns none if the forced steps run out first.
 pub fn failure_of(puzzle: Puzzle, placed: [Label], choice: Label) -> Failure? {
-  var forced = List<Label>()
+  var supposed = placed + [choice]
   loop {
-    supposed = placed + [choice] + forced
     (subjects, left) = (open_subjects(puzzle, supposed), choices(puzzle, supposed))
     if subjects.first_where(subject => choices_of(subject, left).is_empty()) is some(stuck) {
-      return Failure { choice, forced, stuck }
+      return Failure { choice, forced: supposed[placed.size + 1..], stuck }
     }
 
     next = try subjects.first_where(subject => choices_of(subject, left).size == 1)
-    forced.push(choices_of(next, left)[0])
+    supposed.push(choices_of(next, left)[0])
   }
 }
 

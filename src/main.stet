@@ -1,7 +1,8 @@
-// The `airships` command: reads the options, makes one puzzle, prints or saves it, and saves its
-// key.
+// The `airships` command: reads the options, makes one puzzle, and writes out its page, its key
+// and its hints.
 import cli
 import io
+import ./hints
 import ./maker
 import ./pages
 import ./towers { TownCount }
@@ -12,6 +13,7 @@ data Options {
   seed: u64?,            // the puzzle's number, which is random if it's left out
   out: cli.File?,        // save the puzzle here, in place of printing it
   key: cli.File?,        // save the answer key here
+  hints: Bool,           // print the working, in place of the puzzle
 }
 
 Options is cli.Cli {
@@ -36,22 +38,39 @@ fn run(options: Options) {
   refuse_shared_file(options)
   seed = options.seed else u64(Random.below(random_seeds))
   solved = maker.make(seed, options.towns)
-  io.save_or_print(options.out?.path(), add => add(pages.puzzle_page(solved.puzzle, seed)))
+  if options.out is not none or not options.hints {
+    io.save_or_print(options.out?.path(), add => add(pages.puzzle_page(solved.puzzle, seed)))
+  }
+
   if options.key is some(file) {
     // A link that led nowhere before may lead to the puzzle now.
     refuse_shared_file(options)
     io.save_or_print(file.path(), add => add(pages.key_page(solved, seed)))
   }
+
+  if options.hints { io.with_stdout(add => add(hints.text(solved, seed))) }
 }
 
 fn refuse_shared_file(options: Options) {
-  out: Path = options.out?.path() else "/dev/stdout"
-  if options.key is some(key) and is_one_file(key.path(), out) {
-    fail cli.invalid("airships", "the puzzle and the key need separate files")
+  (out, key) = (options.out?.path(), options.key?.path())
+  printed: Path = "/dev/stdout"
+  if options.hints {
+    refuse_if_one_file(key, out, "the puzzle and the key")
+    refuse_if_one_file(out, printed, "the puzzle and the hints")
+    refuse_if_one_file(key, printed, "the key and the hints")
+  } else {
+    refuse_if_one_file(key, out else printed, "the puzzle and the key")
   }
 }
 
-fn is_one_file(key: Path, out: Path) -> Bool {
+// A path is none if that output isn't wanted.
+fn refuse_if_one_file(first: Path?, second: Path?, outputs: Literal) {
+  if first is some(a) and second is some(b) and is_one_file(a, b) {
+    fail cli.invalid("airships", "{outputs} need separate files")
+  }
+}
+
+fn is_one_file(a: Path, b: Path) -> Bool {
   // Only `is_within` recognizes a file that doesn't exist yet, but it fails on a pipe.
-  if io.exists(key) or io.exists(out) { io.is_same_file(key, out) } else { io.is_within(key, out) }
+  if io.exists(a) or io.exists(b) { io.is_same_file(a, b) } else { io.is_within(a, b) }
 }

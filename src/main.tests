@@ -96,3 +96,113 @@ test "with no number, each run makes another puzzle, and its key is for that one
     expect seeds.size == 5
   })
 }
+
+fn printing(lines: Str) -> CommandResult { CommandResult { stdout: "{lines}\n" } }
+
+test "the hints for four towns are a worked example" with scenarios {
+  with_tool(() => {
+    expect run_command("--towns 4 --seed 0 --hints") == printing("""
+      No. 0 · 4 towns · 5 flights
+      Grade: medium
+      B at 3? Then no tower for D.
+      So B at 4.
+      D at 3: its only tower.
+      """)
+  })
+}
+
+test "a failed choice is shown with the steps that it forces" with scenarios {
+  with_tool(() => {
+    expect run_command("--towns 5 --seed 1 --hints") == printing("""
+      No. 1 · 5 towns · 8 flights
+      Grade: medium
+      D at 4? Then C at 2, no tower for E.
+      D at 5? Then E at 2, no tower for C.
+      So D at 2.
+      C at 5? Then no tower for E.
+      So C at 4.
+      E at 5: its only tower.
+      """)
+  })
+}
+
+test "a step with four choices makes a puzzle hard" with scenarios {
+  with_tool(() => {
+    expect run_command("--towns 6 --seed 1 --hints") == printing("""
+      No. 1 · 6 towns · 10 flights
+      Grade: hard
+      C at 3? Then F at 5, D at 4, no tower for E.
+      C at 4? Then no tower for D.
+      C at 6? Then F at 5, no tower for D.
+      So C at 5.
+      D at 4? Then no tower for E.
+      D at 6? Then no tower for F.
+      So D at 3.
+      E at 6? Then no tower for F.
+      So E at 4.
+      F at 6: its only tower.
+      """)
+  })
+}
+
+test "a step can be about a tower, and the key is used where no step is allowed" with scenarios {
+  with_tool(() => {
+    expect run_command("--towns 7 --seed 1 --hints") == printing("""
+      No. 1 · 7 towns · 11 flights
+      Grade: beyond hard
+      A at 4? Then no tower for D.
+      D at 4? Then no tower for A.
+      E at 4? Then no tower for A.
+      G at 4? Then no tower for A.
+      So F at 4.
+      The key has A at 3.
+      E at 5? Then no town for 7.
+      So E at 7.
+      D at 5? Then no tower for G.
+      So D at 1.
+      G at 5: its only tower.
+      """)
+  })
+}
+
+test "with hints, the puzzle and its key are still saved" with scenarios {
+  with_tool(() => {
+    expect run_command("--towns 10 --seed 1 --hints --out p.svg --key k.svg") == printing("""
+      No. 1 · 10 towns · 20 flights
+      Grade: beyond hard
+      The key has A at 6.
+      The key has C at 1.
+      G at 2? Then no tower for H.
+      G at 4? Then D at 9, no tower for H.
+      G at 8? Then F at 10, no tower for I.
+      G at 9? Then F at 10, I at 8, no tower for J.
+      G at 10? Then no town for 8.
+      So G at 5.
+      F at 10: its only tower.
+      I at 8: the only town that fits.
+      J at 9: its only tower.
+      D at 2? Then no tower for H.
+      So D at 4.
+      H at 2: its only tower.
+      """)
+
+    expect read_file("p.svg") == puzzle_svg(1, 10)
+    expect read_file("k.svg") == pages.key_page(maker.make(1, 10), 1)
+  })
+}
+
+test "hints for a random puzzle have its number, and its key can be saved alone" with scenarios {
+  with_tool(() => {
+    printed = run_command("-n 6 --hints -k k.svg").stdout
+    seed = printed.words().get(1)?.to_u64() else panic("the hints have no number")
+    expect printed == hints.text(maker.make(seed, 6), seed)
+    expect read_file("k.svg") == pages.key_page(maker.make(seed, 6), seed)
+  })
+}
+
+test "no hints are printed if a page can't be saved" with scenarios {
+  with_tool(() => {
+    failed = run_command("-n 5 --hints {each("-o", "-k")} nowhere/page.svg")
+    expect failed.exit_code == 1 and failed.stdout == ""
+  })
+}

@@ -23,6 +23,8 @@ pub fn for_seed(seed: u64) -> List<Text> {
   names
 }
 
+pub fn initial(town: Size) -> Text { names_by_initial[town][0][..1] }
+
 test "the initials run from A to J" (seed: u64) {
   expect for_seed(seed).map(name => "{name[..1]}").join("") == "ABCDEFGHIJ"
 }

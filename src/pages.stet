@@ -40,6 +40,10 @@ pub fn key_page(solved: Solved, seed: u64) -> Text {
   })
 }
 
+pub fn foot(shown: Puzzle, seed: u64) -> Text {
+  "No. {seed} · {shown.size()} towns · {shown.routes.size} flights"
+}
+
 fn town_names(shown: Puzzle, seed: u64) -> List<Text> { names.for_seed(seed)[..shown.size()] }
 
 fn page(shown: Puzzle, seed: u64, content: Content) -> Text {
@@ -60,7 +64,7 @@ fn page(shown: Puzzle, seed: u64, content: Content) -> Text {
     {tangle}</g>
     <g id="map" transform="translate({right} {panel_top})">
     {content.map}</g>
-    <text class="footer" x="{width / 2}" y="{height - 19}">No. {seed} · {shown.size()} towns · {shown.routes.size} flights</text>
+    <text class="footer" x="{width / 2}" y="{height - 19}">{foot(shown, seed)}</text>
     </svg>
 
     """

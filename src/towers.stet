@@ -46,6 +46,9 @@ pub spec fn reach_each_side(points: [Point]) -> Bool {
     and (any point in points { grid_size - point.y <= 2 })
 }
 
+// What a reader calls a tower. They're in reading order: top to bottom, then left to right.
+pub fn tower_number(tower: Size) -> Int { tower + 1 }
+
 // Returns towers that fill the map, in reading order.
 pub fn scatter(edit rng: random.Rng, count: TownCount) -> Towers {
   claim result.points.size == count

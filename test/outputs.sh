@@ -1,8 +1,10 @@
 #!/bin/bash
-# Tries every way to say where the puzzle goes with every way to say where the key goes.
+# Tries every way to say where the puzzle goes with every way to say where the key goes, and
+# then each with the hints.
 set -eu
 
 "$PROGRAM" -n 4 -s 1 --out puzzle.svg --key key.svg
+"$PROGRAM" -n 4 -s 1 --hints > hints.txt
 
 # Each of these sends its page to the file FILE.
 puzzle_ways=(
@@ -68,5 +70,35 @@ for puzzle in '' '--out /dev/stdout' '--out /dev/fd/3'; do
     check_refused missing "$puzzle $key > >(cat >a) 3>&1"
   done
 done
+
+# The hints take standard output, so a page can go anywhere but there.
+for files in missing empty; do
+  for page in puzzle key; do
+    option=--key
+    if [ "$page" = puzzle ]; then option=--out; fi
+
+    for way in FILE ../run/FILE FILE.link '/dev/fd/3 3>FILE' '>(cat >FILE)'; do
+      for hints in '>b' '>>b' '> >(cat >b)'; do
+        try "$files" "--hints $option ${way//FILE/a} $hints"
+        [ "$code" = 0 ] && cmp -s "$page.svg" run/a && cmp -s hints.txt run/b || wrong "one is lost"
+      done
+    done
+
+    for way in 'a >a' '../run/a >>a' 'a.link >a' '/dev/fd/3 >a 3>a' '/dev/stdout >a' \
+      '/dev/stdout > >(cat >a)' '/dev/fd/3 > >(cat >a) 3>&1'; do
+      check_refused "$files" "--hints $option $way"
+      [[ $errors == *"the $page and the hints"* ]] && [ ! -s run/a ] || wrong "it's refused badly"
+    done
+  done
+
+  for ways in '--out a --key a' '--out a.link --key a' '--out b --key a' '--out a --key b'; do
+    check_refused "$files" "--hints $ways >b"
+    [ ! -s run/b ] || wrong "something is printed"
+  done
+done
+
+# Hints that can't be printed are reported.
+try missing '--hints >/dev/full'
+[ "$code" = 1 ] || wrong "the loss isn't reported"
 
 exit "$failed"
