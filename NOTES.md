@@ -28,8 +28,8 @@ None.
 - A graded puzzle has six to ten towns, and is made within two seconds. It labels up to half of them,
   rounded up, and favors no initial. No label is spare: without any one, the grade would be harder.
   A puzzle with a second answer needs the key, so it counts as beyond hard.
-- Each grade of a number is an unrelated puzzle, and so is the ungraded one. They share only the
-  towns' names, which go by the number alone.
+- Each grade of a number is an unrelated puzzle, and so is the ungraded one. The towns' names are
+  chosen afresh for each.
 - Every puzzle has a label: a network that needs none is thrown away.
 - Routes that only share a tower don't cross.
 - Every town has at least two flights.

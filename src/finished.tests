@@ -1,5 +1,6 @@
 // Holds finished puzzles to the rules in NOTES.md. The numbers here come from there, and the
 // measuring from the model, so that loosening the maker can't loosen these too.
+import ./graded { GradedCount, Level }
 import ./maker
 import ./model
 import ./puzzle { Puzzle }
@@ -67,4 +68,15 @@ test "the first puzzles of each size keep the rules for maps, flights and labels
 test "so does a puzzle with any number" (seed: u64, count: TownCount) {
   set_time_limit(120s)
   check_puzzle(seed, count)
+}
+
+test "a graded puzzle keeps the same rules for maps and flights" (
+  seed: u64,
+  count: GradedCount,
+  level: Level,
+) {
+  set_time_limit(120s)
+  made = graded.make(seed, count, level).puzzle
+  check_map(made)
+  check_flights(made)
 }

@@ -9,10 +9,11 @@ import ./towers { TownCount, are_spaced, reach_each_side }
 // Those of the other rules in NOTES.md that are proved. finished.tests tries them all.
 spec fn is_well_made(made: Puzzle) -> Bool {
   count = made.towers.points.size
-  1 <= made.labels.size <= 3
-    and (count > 6 or made.labels.size <= 2)
-    and are_spaced(made.towers.points)
-    and reach_each_side(made.towers.points)
+  1 <= made.labels.size <= 3 and (count > 6 or made.labels.size <= 2) and has_good_map(made)
+}
+
+pub spec fn has_good_map(made: Puzzle) -> Bool {
+  are_spaced(made.towers.points) and reach_each_side(made.towers.points)
 }
 
 // The same seed and count always give the same puzzle.
@@ -32,6 +33,20 @@ pub fn make(seed: u64, count: TownCount) -> Solved {
 fn draft(edit rng: random.Rng, count: TownCount) -> Puzzle? {
   claim if result is some(made) { made.size() == count and is_well_made(made) }
 
+  (unlabeled, answer) = try draft_unlabeled(edit rng, count)
+  rivals = solver.answers(unlabeled).filter(other => other != answer)
+  labels = fewest_labels(answer, rivals)
+  if not (1 <= labels.size <= max_labels(count)) { return none }
+
+  // allow(slow-guard): there are at most 3 labels to check.
+  Puzzle { ..unlabeled, labels }
+}
+
+// Returns a puzzle with no labels yet, and the answer that it was built from, or none if its tangle
+// has too few crossings.
+pub fn draft_unlabeled(edit rng: random.Rng, count: TownCount) -> (Puzzle, List<Int>)? {
+  claim if result is some((made, _)) { made.size() == count and has_good_map(made) }
+
   map = towers.scatter(edit rng, count)
   var answer = List.filled_by(count, tower => Int(tower))
   rng.shuffle(edit answer)
@@ -39,13 +54,7 @@ fn draft(edit rng: random.Rng, count: TownCount) -> Puzzle? {
   if crossings_in_tangle(routes) < count - 3 { return none }
 
   // allow(slow-guard): there are at most 24 routes to check.
-  unlabeled = Puzzle { towers: map, routes, labels: [] }
-  rivals = solver.answers(unlabeled).filter(other => other != answer)
-  labels = fewest_labels(answer, rivals)
-  if not (1 <= labels.size <= max_labels(count)) { return none }
-
-  // allow(slow-guard): there are at most 3 labels to check.
-  Puzzle { ..unlabeled, labels }
+  (Puzzle { towers: map, routes, labels: [] }, answer)
 }
 
 fn max_labels(count: TownCount) -> Int {

@@ -1,5 +1,6 @@
 // The towns' names. Each town has its own initial, so that one letter is enough to name a tower.
 import random
+import ./steps { Grade }
 
 const names_by_initial: List<List<Text>> = [
   ["Alder", "Amber", "Ashby", "Avoca"],
@@ -15,9 +16,9 @@ const names_by_initial: List<List<Text>> = [
 ]
 
 // Returns a name for each of the ten possible towns, from A to J.
-pub fn for_seed(seed: u64) -> List<Text> {
-  // A stream of its own, so that choosing the names doesn't change the puzzles.
-  var rng = random.stream(seed, 1)
+pub fn for_seed(seed: u64, grade: Grade? = none) -> List<Text> {
+  // A stream of its own for each grade, so that choosing the names doesn't change the puzzles.
+  var rng = random.stream(seed, if grade is some(printed) { 2 + Int(printed) } else { 1 })
   var names = List<Text>()
   for choices in names_by_initial { names.push(choices[rng.below(choices.size)]) }
   names
@@ -25,6 +26,12 @@ pub fn for_seed(seed: u64) -> List<Text> {
 
 pub fn initial(town: Size) -> Text { names_by_initial[town][0][..1] }
 
-test "the initials run from A to J" (seed: u64) {
-  expect for_seed(seed).map(name => "{name[..1]}").join("") == "ABCDEFGHIJ"
+test "the initials run from A to J" (seed: u64, grade: Grade?) {
+  expect for_seed(seed, grade).map(name => "{name[..1]}").join("") == "ABCDEFGHIJ"
+}
+
+test "each grade of a number has names of its own" {
+  grades: List<Grade?> = [none, :easy, :medium, :hard]
+  seed = u64(each(0..20))
+  expect Set.of(grades.map(grade => for_seed(seed, grade))).size == 4
 }

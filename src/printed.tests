@@ -1,22 +1,28 @@
-// Pages have been printed, and their keys are made again from the number and the count of towns at
-// the foot. So a failure here means that those keys would no longer fit. Mend the code, and leave
-// the expected values alone.
+// Pages have been printed, and their keys are made again from the number, the count of towns and
+// any grade at the foot. So a failure here means that those keys would no longer fit. Mend the
+// code, and leave the expected values alone.
 //
 // Only the last test pins the look of a page, which is free to change if the owner asks for that.
 import codec
 import sha256
+import ./graded { Level }
 import ./maker
 import ./names
 import ./pages
 import ./towers { TownCount }
 
-fn written_out(seed: u64, count: TownCount) -> Text {
-  solved = maker.make(seed, count)
+fn written_out(seed: u64, count: TownCount, level: Level? = none) -> Text {
+  solved = if level is some(asked) {
+    graded.make(seed, count, asked)
+  } else {
+    maker.make(seed, count)
+  }
+
   towers = solved.puzzle.towers.points.map(point => "{point.x},{point.y}")
   routes = solved.puzzle.routes.map(route => "{route.low}-{route.high}")
   labels = solved.puzzle.labels.map(label => "{label.town}@{label.tower}")
   """
-    towns {names.for_seed(seed)[..count].join(" ")}
+    towns {names.for_seed(seed, level?.grade)[..count].join(" ")}
     towers {towers.join(" ")}
     routes {routes.join(" ")}
     labels {labels.join(" ")}
@@ -35,9 +41,9 @@ test "No. 1 with ten towns is the puzzle that it always was" {
 }
 
 // Covers the first 50 numbers, the largest that's chosen at random, and the largest of all.
-fn fingerprint(count: TownCount) -> Text {
+fn fingerprint(count: TownCount, level: Level? = none) -> Text {
   seeds = List.filled_by(50, seed => u64(seed)) + [999_999, u64.max_value()]
-  puzzles = seeds.map(seed => written_out(seed, count))
+  puzzles = seeds.map(seed => written_out(seed, count, level))
   codec.hex(sha256.sha256(puzzles.join("\n"))[..8])
 }
 
@@ -54,6 +60,20 @@ test "so are 52 puzzles of each size" {
   )
 
   expect fingerprint(count) == expected
+}
+
+test "and 52 of each size and grade" {
+  set_time_limit(120s)
+  (count, easy, medium, hard) = each(
+    (6, "df99386a68b75925", "4e13bbe94e8a9183", "9d9edfb8220a055e"),
+    (7, "b69d34cca0ab6e50", "f983cdf9cf01b051", "1d26f5b43e482264"),
+    (8, "1a5b909daaffc5ee", "6b4f905852b67e52", "89078b04d1b0db35"),
+    (9, "1988653383c89236", "2042e8b228c017f8", "fa9fa51d3ecad312"),
+    (10, "b1150779488fac18", "f8f5e7e9b82a8e7e", "f3342eb8adec3285"),
+  )
+
+  (level, expected) = each((Level.easy, easy), (Level.medium, medium), (Level.hard, hard))
+  expect fingerprint(count, level) == expected
 }
 
 test "ungraded pages are what they were before there were grades, byte for byte" {
