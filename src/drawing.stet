@@ -4,6 +4,10 @@ import ./geometry { Point, grid_size, keeps_clear, spot }
 import ./lettering { Pixel, Sheet, around }
 import ./puzzle { Label, Route }
 import ./solver { Solved }
+import ./towers { tower_number }
+
+// This is apart from the page's style sheet, so that a page with no numbers has no trace of them.
+const number_style: Html = embed "number_style.svg"
 
 const square = 26  // Pixels to a square of the grid. It's whole, so drawing rounds no position.
 const margin = 40
@@ -33,11 +37,11 @@ pub fn tangle(names: [Text], routes: [Route]) -> Html {
 }
 
 // The map as the reader first sees it, with only the labeled towers named.
-pub fn unsolved_map(names: [Text], points: [Point], labels: [Label]) -> Html {
-  towers = points.map(point => pixel_of(point))
-  var sheet = Sheet.new(panel_size, towers)
+pub fn unsolved_map(names: [Text], points: [Point], labels: [Label], is_numbered: Bool) -> Html {
+  spots = points.map(point => pixel_of(point))
+  var sheet = Sheet.new(panel_size, spots)
   var parts: List<Html> = [grid()]
-  for tower, at in towers {
+  for tower, at in spots {
     if labels.first_where(label => label.tower == tower) is some(label) {
       parts.push(named_tower(edit sheet, at, names[label.town], "given"))
     } else {
@@ -45,11 +49,12 @@ pub fn unsolved_map(names: [Text], points: [Point], labels: [Label]) -> Html {
     }
   }
 
+  if is_numbered { parts.append(tower_numbers(edit sheet, points)) }
   Html.join(parts)
 }
 
 // The map with every tower named and every route drawn.
-pub fn solved_map(names: [Text], solved: Solved) -> Html {
+pub fn solved_map(names: [Text], solved: Solved, is_numbered: Bool) -> Html {
   spots = solved.answer.map(tower => pixel_of(solved.puzzle.towers.points[tower]))
   var sheet = Sheet.new(panel_size, spots)
   for route in solved.puzzle.routes { sheet.add_line(spots[route.low], spots[route.high]) }
@@ -61,12 +66,27 @@ pub fn solved_map(names: [Text], solved: Solved) -> Html {
     parts.push(named_tower(edit sheet, at, names[town], if is_given { "given" } else { "town" }))
   }
 
+  if is_numbered {
+    parts.append(tower_numbers(edit sheet, solved.puzzle.towers.points))
+  }
+
   Html.join(parts)
 }
 
 fn named_tower(edit sheet: Sheet, at: Pixel, name: Str, kind: Str) -> Html {
   name_at = sheet.add_name(at, name)
   "{struts(at)}{town_disc(at, name, kind)}{name_text(name_at, name)}"
+}
+
+fn tower_numbers(edit sheet: Sheet, points: [Point]) -> List<Html> {
+  var parts: List<Html> = [number_style]
+  for tower, point in points {
+    number = "{tower_number(tower)}"
+    at = sheet.add_number(pixel_of(point), number)
+    parts.push("<text class='number' x='{at.x}' y='{at.y}' dy='4.5'>{number}</text>\n")
+  }
+
+  parts
 }
 
 fn pixel_of(point: Point) -> Pixel {

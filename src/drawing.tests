@@ -35,3 +35,32 @@ test "anywhere on a crowded map, each name is inside the frame and nearest its o
     }
   }
 }
+
+test "anywhere on a crowded map, each number is in the frame, nearest its tower and in the clear" {
+  set_time_limit(120s)
+  (name, number) = (each("Gale", "Alder", "Cobalt"), each("8", "10"))
+  var rng = random.new(u64(each(0..2)))
+  for y in 0..=grid_size {
+    for x in 0..=grid_size {
+      crowd = crowd_around(edit rng, Point { x, y }).map(point => pixel_of(point))
+      var sheet = Sheet.new(panel_size, crowd)
+      for other in crowd[1..] { sheet.add_line(crowd[0], other) }
+
+      spots = crowd.map(tower => (tower.x, tower.y))
+      var drawn = spots.map(center => model.tower_ink(center))
+      for tower in crowd {
+        at = sheet.add_name(tower, name)
+        drawn.push(model.name_ink(name, (at.x, at.y)))
+      }
+
+      for tower in crowd {
+        at = sheet.add_number(tower, number)
+        ink = model.number_ink(number, (at.x, at.y))
+        expect model.is_in_frame(number, ink.at, panel_size)
+        expect model.nearest_towers(spots, ink.at) == [(tower.x, tower.y)]
+        expect drawn.all(other => ink.is_clear_of(other))
+        drawn.push(ink)
+      }
+    }
+  }
+}

@@ -4,11 +4,13 @@ import ./names { initial }
 import ./pages
 import ./puzzle { Label }
 import ./solver { Solved }
-import ./steps { Step }
+import ./steps { Grade, Step }
 import ./towers { tower_number }
 
-pub fn text(solved: Solved, seed: u64) -> Text {
-  var lines = "{pages.foot(solved.puzzle, seed)}\nGrade: {steps.grade(solved.puzzle).words}\n"
+// `grade` is the one on the puzzle's page, if it has one.
+pub fn text(solved: Solved, seed: u64, grade: Grade? = none) -> Text {
+  foot = pages.foot(solved.puzzle, seed, grade)
+  var lines = "{foot}\nGrade: {steps.grade(solved.puzzle).words}\n"
   for hint in steps.working(solved) {
     lines.add(match hint {
       :step(step) => step_lines(step)

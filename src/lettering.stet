@@ -1,4 +1,4 @@
-// Finds room beside each tower for its town's name, away from the routes and the other names.
+// Finds room beside each tower for its name and its number, away from the routes and each other.
 import math { tau }
 
 pub data Pixel { x: Int, y: Int }
@@ -10,6 +10,11 @@ const half_height = 7
 const directions = 24
 const tower_reach = 19  // From a tower's center to just past its legs.
 const ample_room = 8    // With this much space around a name, more is no better.
+
+// A number is in smaller type, and always has this much space from a tower or other lettering.
+const digit_width = 7
+const digit_half_height = 6
+const number_margin = 4
 
 // One of `count` evenly spaced spots on an ellipse, clockwise from the top.
 pub fn around(center: Pixel, x_radius: Int, y_radius: Int, index: Int, count: Int) -> Pixel {
@@ -34,8 +39,8 @@ fn Area.gap(self, other: Area) -> Int {
   )
 }
 
-// What has been drawn so far on a square panel.
-pub type Sheet { size: Int, towers: List<Pixel>, taken: List<Area> }
+// What has been drawn so far on a square panel. `taken` has the towers and the lettering.
+pub type Sheet { size: Int, towers: List<Pixel>, taken: List<Area>, route_dots: List<Area> = [] }
 
 pub fn Sheet.new(size: Int, towers: [Pixel]) -> Sheet {
   Sheet {
@@ -54,30 +59,51 @@ pub fn Sheet.add_line(edit self, from: Pixel, to: Pixel) {
       y: from.y + (to.y - from.y) * step / steps,
     }
 
-    @taken.push(Area { center, half_width: 1, half_height: 1 })
+    @route_dots.push(Area { center, half_width: 1, half_height: 1 })
   }
 }
 
 // Returns the center of the name: below its tower if there's room, and else where there's most.
 // It may have to lie over a route, but it stays on the panel and nearest its own tower.
 pub fn Sheet.add_name(edit self, tower: Pixel, name: Str) -> Pixel {
-  half_width = name.size * letter_width / 2
+  @take_roomiest(@spots_beside(tower, name.size * letter_width / 2, half_height, directions / 2))
+}
+
+// Returns the center of the number: above its tower if there's room, and else where there's most.
+// It may have to lie over a route, but over nothing else. Add all the names first. Only a tower's
+// own name can reach the spots straight above and below it, so one of those is still free.
+pub fn Sheet.add_number(edit self, tower: Pixel, number: Str) -> Pixel {
+  spots = @spots_beside(tower, (number.size * digit_width).ceil_div(2), digit_half_height, 0)
+  @take_roomiest(spots.filter(area => @taken.all(other => area.gap(other) >= number_margin)))
+}
+
+// The spots around a tower that are on the panel and nearest it, clockwise from `first_direction`.
+fn Sheet.spots_beside(
+  self,
+  tower: Pixel,
+  half_wide: Int,
+  half_high: Int,
+  first_direction: Int,
+) -> List<Area> {
   var choices = List<Area>()
   for turn in 0..directions {
-    direction = directions / 2 + turn
     center = around(
       tower,
-      tower_reach + half_width + 2,
-      tower_reach + half_height + 3,
-      direction,
+      tower_reach + half_wide + 2,
+      tower_reach + half_high + 3,
+      first_direction + turn,
       directions,
     )
-    area = Area { center, half_width, half_height }
+    area = Area { center, half_width: half_wide, half_height: half_high }
     if @room_to_edge(area) >= 0 and @is_nearest(tower, center) { choices.push(area) }
   }
 
+  choices
+}
+
+fn Sheet.take_roomiest(edit self, choices: [Area]) -> Pixel {
   best = choices.min_by(area => -min(@room(area), ample_room))
-    else panic("the map's margin and spacing leave room below every tower")
+    else panic("the map's margin and spacing leave room beside every tower")
   @taken.push(best)
   best.center
 }
@@ -90,6 +116,7 @@ fn Sheet.is_nearest(self, tower: Pixel, to: Pixel) -> Bool {
 fn Sheet.room(self, area: Area) -> Int {
   var room = @room_to_edge(area)
   for other in @taken { room = min(room, area.gap(other)) }
+  for dot in @route_dots { room = min(room, area.gap(dot)) }
   room
 }
 

@@ -90,6 +90,24 @@ pub fn is_in_frame(name: Str, at: (Int, Int), side: Int) -> Bool {
   min(at.0, side - at.0) >= 4 * name.size and min(at.1, side - at.1) >= 7
 }
 
+// A box on the page, by its center and how far it reaches across and down.
+pub data Ink { at: (Int, Int), reach: (Int, Int) }
+
+// A tower's disc, with its outline and its legs.
+pub fn tower_ink(at: (Int, Int)) -> Ink { Ink { at, reach: (14, 14) } }
+
+// This allows 3 pixels more at each end than `is_in_frame`, for a name with wide letters.
+pub fn name_ink(name: Str, at: (Int, Int)) -> Ink { Ink { at, reach: (4 * name.size + 3, 8) } }
+
+pub fn number_ink(number: Str, at: (Int, Int)) -> Ink {
+  Ink { at, reach: (if number.size == 1 { 4 } else { 7 }, 6) }
+}
+
+pub fn Ink.is_clear_of(self, other: Ink) -> Bool {
+  (@at.0 - other.at.0).abs() > @reach.0 + other.reach.0
+    or (@at.1 - other.at.1).abs() > @reach.1 + other.reach.1
+}
+
 // The towers that a reader could take a name to belong to, which is more than one if there's a tie.
 pub fn nearest_towers(towers: [(Int, Int)], at: (Int, Int)) -> List<(Int, Int)> {
   towers.filter(tower => towers.all(other => distance(at, tower) <= distance(at, other)))

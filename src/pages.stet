@@ -4,6 +4,7 @@ import ./drawing { panel_size }
 import ./names
 import ./puzzle { Puzzle }
 import ./solver { Solved }
+import ./steps { Grade }
 
 const style: Html = embed "style.svg"
 const airship: Html = embed "airship.svg"
@@ -16,39 +17,48 @@ const height = panel_top + panel_size + 48
 // What differs between one kind of page and another.
 data Content { title: Str, first_line: Str, second_line: Str, map_caption: Str, map: Html }
 
-// This isn't given the answer, so it can't give it away.
-pub fn puzzle_page(shown: Puzzle, seed: u64) -> Text {
+// This isn't given the answer, so it can't give it away. `grade` is none for an ungraded puzzle.
+pub fn puzzle_page(shown: Puzzle, seed: u64, grade: Grade? = none) -> Text {
   claim solver.answers never called  // Nor does it work the answer out.
 
-  towns = town_names(shown, seed)
-  page(shown, seed, Content {
+  towns = town_names(shown, seed, grade)
+  page(shown, seed, grade, Content {
     title: "Uncross the Airship Routes",
     first_line: "Write a different town’s initial in each blank tower, so that all the flights can be drawn",
     second_line: "on the map as straight lines and no two cross. There is only one way to do it.",
     map_caption: "THE MOORING TOWERS",
-    map: drawing.unsolved_map(towns, shown.towers.points, shown.labels),
+    map: drawing.unsolved_map(
+      towns,
+      shown.towers.points,
+      shown.labels,
+      is_numbered: grade is not none,
+    ),
   })
 }
 
-pub fn key_page(solved: Solved, seed: u64) -> Text {
-  page(solved.puzzle, seed, Content {
+pub fn key_page(solved: Solved, seed: u64, grade: Grade? = none) -> Text {
+  towns = town_names(solved.puzzle, seed, grade)
+  page(solved.puzzle, seed, grade, Content {
     title: "Uncross the Airship Routes: The Key",
     first_line: "These are the same flights twice: as a tangle, and with each town at its own tower.",
     second_line: "The filled towers were given. Any other way to name the rest makes two routes cross.",
     map_caption: "THE ROUTES, UNCROSSED",
-    map: drawing.solved_map(town_names(solved.puzzle, seed), solved),
+    map: drawing.solved_map(towns, solved, is_numbered: grade is not none),
   })
 }
 
-pub fn foot(shown: Puzzle, seed: u64) -> Text {
-  "No. {seed} · {shown.size()} towns · {shown.routes.size} flights"
+pub fn foot(shown: Puzzle, seed: u64, grade: Grade?) -> Text {
+  ending = if grade is some(printed) { " · {printed.words}" } else { "" }
+  "No. {seed} · {shown.size()} towns · {shown.routes.size} flights{ending}"
 }
 
-fn town_names(shown: Puzzle, seed: u64) -> List<Text> { names.for_seed(seed)[..shown.size()] }
+fn town_names(shown: Puzzle, seed: u64, grade: Grade?) -> List<Text> {
+  names.for_seed(seed, grade)[..shown.size()]
+}
 
-fn page(shown: Puzzle, seed: u64, content: Content) -> Text {
+fn page(shown: Puzzle, seed: u64, grade: Grade?, content: Content) -> Text {
   (left, right) = (gutter, 2 * gutter + panel_size)
-  tangle = drawing.tangle(town_names(shown, seed), shown.routes)
+  tangle = drawing.tangle(town_names(shown, seed, grade), shown.routes)
   document: Html = """
     <svg xmlns="http://www.w3.org/2000/svg" width="{width}" height="{height}" viewBox="0 0 {width} {height}">
     <title>{content.title}, No. {seed}</title>
@@ -64,7 +74,7 @@ fn page(shown: Puzzle, seed: u64, content: Content) -> Text {
     {tangle}</g>
     <g id="map" transform="translate({right} {panel_top})">
     {content.map}</g>
-    <text class="footer" x="{width / 2}" y="{height - 19}">{foot(shown, seed)}</text>
+    <text class="footer" x="{width / 2}" y="{height - 19}">{foot(shown, seed, grade)}</text>
     </svg>
 
     """

@@ -1,5 +1,6 @@
 // These tests read a page back as its reader would, from the drawn shapes alone.
 import html
+import ./graded { Level }
 import ./maker
 import ./model
 
@@ -8,7 +9,8 @@ data Panel {
   initials: List<(Text, (Int, Int))> = [],  // Each letter, and where it's written.
   lines: List<((Int, Int), (Int, Int))> = [],
   names: List<Text> = [],
-  shapes: List<html.Tag> = [],  // Every element, in the order that it's drawn.
+  numbers: List<(Text, (Int, Int))> = [],  // Each tower's number, and where it's written.
+  shapes: List<html.Tag> = [],             // Every element, in the order that it's drawn.
 }
 
 fn position(tag: html.Tag, x: Str, y: Str) -> (Int, Int) { (number(tag, x), number(tag, y)) }
@@ -34,6 +36,7 @@ fn read_panel(svg: Str, id: Str) -> Panel {
     if tag.name == "text" and tag.get("class") is some(kind) and tokens[i + 1] is :text(words) {
       if kind.starts_with("initial") { panel.initials.push((words, position(tag, "x", "y"))) }
       if kind == "name" { panel.names.push(words) }
+      if kind == "number" { panel.numbers.push((words, position(tag, "x", "y"))) }
     }
   }
 
@@ -294,4 +297,55 @@ test "both pages have the tangle beside the map, and say at the foot how to make
     reach = map.tower_reach(svg)
     for (x, y) in map.discs + tangle.discs { expect F64(min(min(x, y), side - max(x, y))) > reach }
   }
+}
+
+// A graded puzzle's page and its key.
+fn graded_pages(seed: u64, count: Int, level: Level) -> List<Text> {
+  solved = graded.make(seed, count, level)
+  [puzzle_page(solved.puzzle, seed, level.grade), key_page(solved, seed, level.grade)]
+}
+
+test "both graded pages end their foot with the grade, and have that grade's names" {
+  (seed, count, level) = (each(u64(7), u64.max_value()), each(6..=10), each(Level.all))
+  for svg in graded_pages(seed, count, level) {
+    tangle = read_panel(svg, "tangle")
+    flights = tangle.lines.size
+    expect svg.contains(">No. {seed} · {count} towns · {flights} flights · {level.name}</text>")
+    expect tangle.names == names.for_seed(seed, level.grade)[..count]
+    expect read_panel(svg, "map").names.all(name => tangle.names.has(name))
+  }
+}
+
+test "both graded maps number the towers in reading order, each number by its tower and in the clear" {
+  set_time_limit(120s)
+  count = each(6..=10)
+  for svg in graded_pages(u64(each(0..5)), count, each(Level.all)) {
+    map = read_panel(svg, "map")
+    in_order = map.discs.sorted_by(((x, y)) => (y, x))
+    var drawn = map.discs.map(at => model.tower_ink(at))
+    for i, text in map.all_of("text").filter(tag => tag.get("class") == "name") {
+      drawn.push(model.name_ink(map.names[i], position(text, "x", "y")))
+    }
+
+    expect map.numbers.size == count
+    for i, (digits, at) in map.numbers {
+      expect digits == "{i + 1}" and model.nearest_towers(map.discs, at) == [in_order[i]]
+      expect model.is_in_frame(digits, at, number(map.all_of("rect")[0], "width"))
+      expect drawn.all(other => model.number_ink(digits, at).is_clear_of(other))
+      drawn.push(model.number_ink(digits, at))
+    }
+  }
+}
+
+test "a graded puzzle as it's drawn has one answer, and its map shows no more than the labels" {
+  (seed, count, level) = (u64(each(0..2)), each(6..=8), each(Level.all))
+  solved = graded.make(seed, count, level)
+  svg = puzzle_page(solved.puzzle, seed, level.grade)
+  (tangle, map) = (read_panel(svg, "tangle"), read_panel(svg, "map"))
+  expect model.every_answer(map.discs, tangle.flights(), map.labels()) == [solved.answer]
+
+  // Beside what an ungraded map has, there are only the numbers and their style.
+  labels = solved.puzzle.labels
+  expect map.labels().sorted() == labels.map(label => (Int(label.town), Int(label.tower)))
+  expect map.shapes.size == 3 + 19 + 2 * count + 2 * labels.size + 1 + count
 }
