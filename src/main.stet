@@ -2,6 +2,7 @@
 // and its hints.
 import cli
 import io
+import ./graded { GradedCount, Level }
 import ./hints
 import ./maker
 import ./pages
@@ -9,15 +10,23 @@ import ./towers { TownCount }
 
 // Makes an Uncross the Airship Routes puzzle, as SVG.
 data Options {
-  towns: TownCount = 8,  // how many towns
-  seed: u64?,            // the puzzle's number, which is random if it's left out
-  out: cli.File?,        // save the puzzle here, in place of printing it
-  key: cli.File?,        // save the answer key here
-  hints: Bool,           // print the working, in place of the puzzle
+  towns: Int = 8,  // how many towns (4 to 10)
+  seed: u64?,      // the puzzle's number, which is random if it's left out
+  grade: Level?,   // make a puzzle of this grade, with 6 towns or more
+  out: cli.File?,  // save the puzzle here, in place of printing it
+  key: cli.File?,  // save the answer key here
+  hints: Bool,     // print the working, in place of the puzzle
 }
+  // The range isn't on the field, so that even three towns are refused in the name of --grade.
+  where grade is none or GradedCount.of(towns) is not none, "--grade needs 6 to 10 towns",
+    TownCount.of(towns) is not none, "--towns must be 4 to 10"
 
 Options is cli.Cli {
-  towns as "-n --towns", seed as "-s --seed", out as "-o --out FILE", key as "-k --key FILE"
+  towns as "-n --towns",
+  seed as "-s --seed",
+  grade as "-g --grade",
+  out as "-o --out FILE",
+  key as "-k --key FILE"
 }
 
 const random_seeds = 1_000_000  // Few enough digits to copy from a printed page.
@@ -37,18 +46,23 @@ fn main() -> u8 {
 fn run(options: Options) {
   refuse_shared_file(options)
   seed = options.seed else u64(Random.below(random_seeds))
-  solved = maker.make(seed, options.towns)
+  grade = options.grade?.grade
+  solved = match options.grade {
+    some(level) => graded.make(seed, options.towns, level)
+    none => maker.make(seed, options.towns)
+  }
+
   if options.out is not none or not options.hints {
-    io.save_or_print(options.out?.path(), add => add(pages.puzzle_page(solved.puzzle, seed)))
+    io.save_or_print(options.out?.path(), add => add(pages.puzzle_page(solved.puzzle, seed, grade)))
   }
 
   if options.key is some(file) {
     // A link that led nowhere before may lead to the puzzle now.
     refuse_shared_file(options)
-    io.save_or_print(file.path(), add => add(pages.key_page(solved, seed)))
+    io.save_or_print(file.path(), add => add(pages.key_page(solved, seed, grade)))
   }
 
-  if options.hints { io.with_stdout(add => add(hints.text(solved, seed))) }
+  if options.hints { io.with_stdout(add => add(hints.text(solved, seed, grade))) }
 }
 
 fn refuse_shared_file(options: Options) {

@@ -1,5 +1,6 @@
 // These tests run the real main on a simulated machine.
 import server/scenarios { CommandResult, read_file, run_command, write_file }
+import ./model_steps
 
 fn with_tool(scene: fn()) { scenarios.run(main, autostart: false, scene) }
 
@@ -204,5 +205,52 @@ test "no hints are printed if a page can't be saved" with scenarios {
   with_tool(() => {
     failed = run_command("-n 5 --hints {each("-o", "-k")} nowhere/page.svg")
     expect failed.exit_code == 1 and failed.stdout == ""
+  })
+}
+
+test "a graded puzzle and its key are saved" with scenarios {
+  with_tool(() => {
+    expect run_command("--towns 10 --seed 7 --grade easy --out p.svg --key k.svg")
+      == CommandResult {}
+    solved = graded.make(7, 10, :easy)
+    expect read_file("p.svg") == pages.puzzle_page(solved.puzzle, 7, :easy)
+    expect read_file("k.svg") == pages.key_page(solved, 7, :easy)
+  })
+}
+
+test "a graded puzzle's hints begin with its page's foot, and have the same grade" with scenarios {
+  with_tool(() => {
+    level = each(Level.all)
+    solved = graded.make(7, 8, level)
+    foot = "No. 7 · 8 towns · {solved.puzzle.routes.size} flights · {level.name}"
+    working = model_steps.work_out(solved.puzzle, solved.answer).lines.join("\n")
+    expect run_command("-s 7 -g {level.name}").stdout.contains(">{foot}</text>")
+    expect run_command("-s 7 -g {level.name} --hints")
+      == printing("{foot}\nGrade: {level.name}\n{working}")
+  })
+}
+
+test "a grade is refused with too few towns or another word, and nothing is written"
+    with scenarios {
+  with_tool(() => {
+    wrong = each(
+      "--towns 5 --seed 7 --grade easy",
+      "--seed 7 -g fiendish",
+      "-n 4 -g hard",
+      "-n 3 -g medium",
+      "-g beyond_hard",
+      "-g beyond-hard",
+    )
+
+    refused = run_command(wrong + each("", " --hints -o p.svg -k k.svg"))
+    expect refused.exit_code == 2 and refused.stdout == "" and refused.stderr.contains("--grade")
+    expect read_file("p.svg") is none and read_file("k.svg") is none
+  })
+}
+
+test "with no grade, a wrong count of towns is refused as such" with scenarios {
+  with_tool(() => {
+    expect run_command("-n {each(3, 11)}")
+      == CommandResult { exit_code: 2, stderr: "airships: --towns must be 4 to 10 (see --help)\n" }
   })
 }
