@@ -15,8 +15,18 @@ pub table Level | grade: Grade | first_stream: Int {
   hard          | :hard        | 300
 }
 
+// Those of the rules in NOTES.md that are proved. That no label is spare is left to graded.tests.
+spec fn is_well_made(made: Puzzle, count: Int) -> Bool {
+  made.towers.points.size == count
+    and 2 <= 2 * made.labels.size <= count + 1
+    and maker.has_good_map(made)
+}
+
 // The same seed, count and level always give the same puzzle.
 pub fn make(seed: u64, count: GradedCount, level: Level) -> Solved {
+  claim steps.grade(result.puzzle) == level.grade
+  claim is_well_made(result.puzzle, count)
+
   // A stream of its own makes this unrelated to the number's other puzzles.
   var rng = random.stream(seed, level.first_stream + count)
   loop {
@@ -28,6 +38,8 @@ pub fn make(seed: u64, count: GradedCount, level: Level) -> Solved {
 
 // Returns none if this try is too easy, or needs too many labels or none.
 fn draft(edit rng: random.Rng, count: GradedCount, grade: Grade) -> Puzzle? {
+  claim if result is some(made) { steps.grade(made) == grade and is_well_made(made, count) }
+
   (unlabeled, answer) = try maker.draft_unlabeled(edit rng, count)
   made = with_labels(unlabeled, needed_labels(edit rng, unlabeled, answer, grade))
   if 1 <= made.labels.size <= count.ceil_div(2) and steps.grade(made) == grade {

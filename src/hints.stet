@@ -9,6 +9,8 @@ import ./towers { tower_number }
 
 // `grade` is the one on the puzzle's page, if it has one.
 pub fn text(solved: Solved, seed: u64, grade: Grade? = none) -> Text {
+  proved require pages.is_true_of(solved.puzzle, grade)
+
   foot = pages.foot(solved.puzzle, seed, grade)
   var lines = "{foot}\nGrade: {steps.grade(solved.puzzle).words}\n"
   for hint in steps.working(solved) {

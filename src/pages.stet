@@ -17,8 +17,14 @@ const height = panel_top + panel_size + 48
 // What differs between one kind of page and another.
 data Content { title: Str, first_line: Str, second_line: Str, map_caption: Str, map: Html }
 
+// No page can be drawn with a grade that isn't its puzzle's.
+pub spec fn is_true_of(shown: Puzzle, grade: Grade?) -> Bool {
+  grade is none or grade == steps.grade(shown)
+}
+
 // This isn't given the answer, so it can't give it away. `grade` is none for an ungraded puzzle.
 pub fn puzzle_page(shown: Puzzle, seed: u64, grade: Grade? = none) -> Text {
+  proved require is_true_of(shown, grade)
   claim solver.answers never called  // Nor does it work the answer out.
 
   towns = town_names(shown, seed, grade)
@@ -37,6 +43,8 @@ pub fn puzzle_page(shown: Puzzle, seed: u64, grade: Grade? = none) -> Text {
 }
 
 pub fn key_page(solved: Solved, seed: u64, grade: Grade? = none) -> Text {
+  proved require is_true_of(solved.puzzle, grade)
+
   towns = town_names(solved.puzzle, seed, grade)
   page(solved.puzzle, seed, grade, Content {
     title: "Uncross the Airship Routes: The Key",
@@ -48,6 +56,8 @@ pub fn key_page(solved: Solved, seed: u64, grade: Grade? = none) -> Text {
 }
 
 pub fn foot(shown: Puzzle, seed: u64, grade: Grade?) -> Text {
+  proved require is_true_of(shown, grade)
+
   ending = if grade is some(printed) { " · {printed.words}" } else { "" }
   "No. {seed} · {shown.size()} towns · {shown.routes.size} flights{ending}"
 }
@@ -57,6 +67,8 @@ fn town_names(shown: Puzzle, seed: u64, grade: Grade?) -> List<Text> {
 }
 
 fn page(shown: Puzzle, seed: u64, grade: Grade?, content: Content) -> Text {
+  proved require is_true_of(shown, grade)
+
   (left, right) = (gutter, 2 * gutter + panel_size)
   tangle = drawing.tangle(town_names(shown, seed, grade), shown.routes)
   document: Html = """
