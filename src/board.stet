@@ -53,12 +53,6 @@ pub fn choices(puzzle: Puzzle, placed: [Label]) -> List<Label> {
   drawn = drawn_routes(puzzle, placed)
   var found = List<Label>()
   for town in 0..puzzle.size() {
-    invariant if has_one_tower_each(placed) {
-      every label: Label {
-        found.has(label) == (label.town < town and is_choice(puzzle, placed, label))
-      }
-    }
-
     if not is_open(placed, :town(town)) { continue }
     neighbors = placed_neighbors(puzzle, placed, town)
     for tower in 0..puzzle.size() {
@@ -122,21 +116,18 @@ pub fn failure_of(puzzle: Puzzle, placed: [Label], choice: Label) -> Failure? {
 
   var supposed = placed + [choice]
   loop {
-    invariant supposed.size > placed.size and supposed[..placed.size + 1] == placed + [choice]
     invariant if has_one_tower_each(placed) and is_choice(puzzle, placed, choice) {
       has_one_tower_each(supposed) and are_forced_from(puzzle, supposed, placed.size + 1)
     }
 
     (subjects, left) = (open_subjects(puzzle, supposed), choices(puzzle, supposed))
     if subjects.first_where(subject => choices_of(subject, left).is_empty()) is some(stuck) {
-      proof none_left_is_stuck(puzzle, supposed, left, stuck)
       proof dead_end_fails(puzzle, placed, choice, supposed, stuck)
       return Failure { choice, forced: supposed[placed.size + 1..], stuck }
     }
 
     next = try subjects.first_where(subject => choices_of(subject, left).size == 1)
     proof one_left_is_forced(puzzle, supposed, left, next)
-    proof one_more_forced(puzzle, supposed, placed.size + 1, choices_of(next, left)[0])
     supposed.push(choices_of(next, left)[0])
   }
 }

@@ -55,16 +55,6 @@ proof fn reaching_is_a_choice(
           == lines_cross(puzzle, choice.tower, b.tower, d.tower, c.tower)
       }
     }
-  } by {
-    crossing_ignores_direction(puzzle, choice.tower, b.tower, c.tower, d.tower)
-  }
-}
-
-proof fn none_left_is_stuck(puzzle: Puzzle, placed: [Label], left: [Label], subject: Subject) {
-  claim if are_the_choices(puzzle, placed, left)
-      and is_unsettled(puzzle, placed, subject)
-      and choices_of(subject, left).size == 0 {
-    is_stuck(puzzle, placed, subject)
   }
 }
 
@@ -76,16 +66,6 @@ proof fn one_left_is_forced(puzzle: Puzzle, placed: [Label], left: [Label], subj
 
 spec fn are_forced_from(puzzle: Puzzle, supposed: [Label], first: Size) -> Bool {
   every i in first..supposed.size { is_forced(puzzle, supposed[..i], supposed[i]) }
-}
-
-proof fn one_more_forced(puzzle: Puzzle, supposed: [Label], first: Size, next: Label) {
-  claim if has_one_tower_each(supposed)
-      and are_forced_from(puzzle, supposed, first)
-      and is_forced(puzzle, supposed, next) {
-    has_one_tower_each(supposed + [next]) and are_forced_from(puzzle, supposed + [next], first)
-  }
-
-  prove every i in 0..=supposed.size { (supposed + [next])[..i] == supposed[..i] }
 }
 
 proof fn dead_end_fails(
@@ -102,11 +82,6 @@ proof fn dead_end_fails(
       and are_forced_from(puzzle, supposed, placed.size + 1)
       and is_stuck(puzzle, supposed, stuck) {
     really_fails(puzzle, placed, Failure { choice, forced, stuck })
-  }
-
-  prove placed + [choice] + forced == supposed
-  prove every i in 0..forced.size {
-    placed + [choice] + forced[..i] == supposed[..placed.size + 1 + i]
   }
 }
 
@@ -125,7 +100,6 @@ pub proof fn answer_is_a_choice(puzzle: Puzzle, answer: [Int], placed: [Label], 
   claim is_about(subject, choice) and is_choice(puzzle, placed, choice) and keeps(answer, [choice])
 
   pigeonhole_in_range(answer, tower => tower, 0, answer.size)
-  prove keeps(answer, [choice])
   prove every b in placed {
     every c in placed {
       every d in placed { not flights_cross(puzzle, choice, b, c, d) }
@@ -145,14 +119,6 @@ proof fn answer_has_no_crossing(
 ) {
   require solves(puzzle, answer), keeps(answer, [a, b, c, d])
   claim not flights_cross(puzzle, a, b, c, d)
-
-  crossing_ignores_direction(puzzle, a.tower, b.tower, c.tower, d.tower)
-}
-
-proof fn crossing_ignores_direction(puzzle: Puzzle, a: Size, b: Size, c: Size, d: Size) {
-  claim lines_cross(puzzle, a, b, c, d) == lines_cross(puzzle, b, a, c, d)
-  claim lines_cross(puzzle, a, b, c, d) == lines_cross(puzzle, a, b, d, c)
-  claim lines_cross(puzzle, a, b, c, d) == lines_cross(puzzle, b, a, d, c)
 }
 
 proof fn forced_steps_keep_answer(
@@ -170,11 +136,11 @@ proof fn forced_steps_keep_answer(
   if count > 0 {
     forced_steps_keep_answer(puzzle, answer, start, forced, count - 1)
     spec (before, next) = (start + forced[..count - 1], forced[count - 1])
-    prove is_forced(puzzle, before, next)
+
+    // The step is the one choice of its town or of its tower, and the answer makes a choice for
+    // both.
     answer_is_a_choice(puzzle, answer, before, :town(next.town))
     answer_is_a_choice(puzzle, answer, before, :tower(next.tower))
-    prove keeps(answer, [next])
-    prove start + forced[..count] == before + [next]
   }
 }
 

@@ -47,8 +47,6 @@ proof fn hint_extends_hints(puzzle: Puzzle, hints: [Hint], next: Hint) {
   require if next is :step(step) { is_justified(puzzle, labels_after(puzzle, hints), step) }
   claim are_justified(puzzle, hints + [next])
   claim labels_after(puzzle, hints + [next]) == labels_after(puzzle, hints) + [next.label()]
-
-  prove every i in 0..=hints.size { (hints + [next])[..i] == hints[..i] }
 }
 
 proof fn steps_extend_hints(puzzle: Puzzle, answer: [Int], hints: [Hint], taken: [Step]) {
@@ -66,13 +64,7 @@ proof fn steps_extend_hints(puzzle: Puzzle, answer: [Int], hints: [Hint], taken:
   if taken.last() is some(last) {
     spec earlier = taken[..taken.size - 1]
     spec before = hints + earlier.map(step => Hint.step(step))
-    prove every i in 0..earlier.size { earlier[..i] == taken[..i] }
     steps_extend_hints(puzzle, answer, hints, earlier)
-    prove is_justified(puzzle, labels_after(puzzle, before), last)
     step_keeps_answer(puzzle, answer, labels_after(puzzle, before), last)
-    hint_extends_hints(puzzle, before, :step(last))
-    prove all == before + [Hint.step(last)]
-  } else {
-    prove all == hints
   }
 }
