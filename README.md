@@ -2,29 +2,57 @@
 
 Makes placement puzzles as SVG. A page shows a tangle of flights between towns, beside a map of
 mooring towers. The reader names the towers so that every flight can be drawn straight and no two
-cross. One to three towers are labeled already, as few as will leave just the key's answer. The key
-draws the clean network beside the tangle.
+cross. A few towers are labeled already, which leaves just the key's answer. The key draws the clean
+network beside the tangle.
+
+Four towns are a worked example, and are never graded. They're the one exception to the rule that a
+page gives nothing away, as their labels alone tell the answer.
 
 ## Running it
 
     stet build
     tmp/main > puzzle.svg
     tmp/main --towns 10 --seed 1 --out puzzle.svg --key key.svg
+    tmp/main --seed 7 --grade easy --out puzzle.svg --key key.svg --hints > hints.txt
 
 | Option | Meaning |
 |-|-|
 | `-n`, `--towns N` | 4 to 10 towns, or 8 if it's left out |
 | `-s`, `--seed N` | the puzzle's number, which is random if it's left out |
+| `-g`, `--grade WORD` | make an `easy`, `medium` or `hard` puzzle, of 6 to 10 towns |
 | `-o`, `--out FILE` | save the puzzle in place of printing it |
 | `-k`, `--key FILE` | save the key too |
+| `--hints` | print the working in place of the puzzle. `--out` and `--key` still save their pages |
 
-Each page has its number and its count of towns at the foot. Give those two again to get the same
-puzzle, or a key that you didn't save. The exit code is 2 for a wrong option or a key that would go
-where the puzzle does, and 1 if a page can't be written.
+Each page has its number, its count of towns and any grade at the foot. Give those again to get the
+same puzzle, or a key or hints that you didn't save. The exit code is 2 for a wrong option or two
+outputs that would go to one place, and 1 if an output can't be written.
+
+## Grades and hints
+
+A step looks at all the choices left for one town or one tower, and rules out all but one. An easy
+puzzle always has a step with just one choice. A medium one needs a step with two or three, and a hard
+one a step with more. NOTES.md has the exact rules. A graded puzzle labels up to half its towns,
+rounded up, and its maps number the towers.
+
+An ungraded puzzle has one to three labels, as few as will do, so it's often `beyond hard`: the steps
+run out, and the hints have to quote the key. Its maps have no numbers, so count the towers from top
+to bottom, then left to right.
+
+    $ tmp/main --towns 5 --seed 1 --hints
+    No. 1 · 5 towns · 8 flights
+    Grade: medium
+    D at 4? Then C at 2, no tower for E.
+    D at 5? Then E at 2, no tower for C.
+    So D at 2.
+    C at 5? Then no tower for E.
+    So C at 4.
+    E at 5: its only tower.
 
 ## How sure it is
 
-The rules are in NOTES.md. src/rules.stet states the first five as the proofs use them.
+The rules are in NOTES.md. src/rules.stet states the first five as the proofs use them, and
+src/board.stet and src/steps.stet end with the terms for choices and hints.
 
 **Proved**
 - The search finds every answer to a puzzle, and nothing else. An answer gives each tower exactly
@@ -40,27 +68,45 @@ The rules are in NOTES.md. src/rules.stet states the first five as the proofs us
   radii of a tower's disc from any third tower's center. The proof stops at those numbers: that the
   SVG uses them, and the towers' legs and the widths of lines, are only tested.
 - The code that draws the puzzle page isn't given the answer, and never runs the search. That
-  doesn't stop a reader from guessing: with four towns, the labels alone tell the answer (NOTES.md).
+  doesn't stop a reader from guessing: with four towns, the labels alone tell the answer.
+- Every hint places a town where the key has it, and together they place all that aren't labeled.
+- Each step accounts for every choice of its town or tower: it places one, and shows the others
+  failing. In each failure, every step shown is forced, and the town or tower at the end has no choice.
+  The proof stops at those facts. Putting them into words is only tested.
+- The grade is that of the hints: beyond hard just if they quote the key, and otherwise easy if no
+  step rules out a choice, medium if none rules out more than two, and hard if one does. That the
+  narrowest step is always taken, and the key only when there's no step, is only tested.
 
 **Checked on every run,** where it's proved that no puzzle gets past without it
 - The search is run on the finished puzzle, and has to find exactly one answer. That is the key.
 - The line between every two towers, used or not, has to pass the clearance test for every other.
-- The puzzle has to have as many towns as were asked for, towers near each side of the map, and one
-  to three labels, or at most two on six towns or fewer.
+- The puzzle has to have as many towns as were asked for, towers near each side of the map, and a
+  label. An ungraded one may have three, or two on six towns or fewer, and a graded one may label half
+  its towns, rounded up.
+- A graded puzzle is worked out without its key, and has to get exactly the grade that was asked for.
+  Its pages and hints can't be handed any other grade to print.
 
 **Only tested**
-- That a number gives the puzzle that it always gave. 52 numbers are pinned at each size, with their
-  names and answers.
-- That no town has a usual tower, over 40 puzzles of each size and 1,000 of four towns.
+- That a number gives the puzzle that it always gave. 52 numbers are pinned at each size and grade,
+  with their names and answers, and the pages of 21 ungraded puzzles byte for byte.
+- The order of the steps, their ties and their wording. Hints are compared word for word with a slow,
+  separate model, which also grades the graded puzzles, and finds that none has a spare label.
+- That no town has a usual tower, over 40 ungraded puzzles of each size and 1,000 of four towns. Over
+  300 of each grade with six towns and with nine, that's tested too, and that no initial is favored
+  for labels.
+- That the grades of a number have different maps and names.
 - The drawing. Tests read the SVG back, and with up to eight towns solve what's drawn by trying every
   order. At every size they measure the clearance, and check that the key is uncrossed, that just the
   given towers are filled, that the puzzle's map shows no more than the labels, and that the foot is
   right.
-- That a name on a map is inside the frame and nearest its own tower, on pages and on crowded maps.
-  The tests don't render it, so a name's width is an estimate.
-- That no fewer labels would do, the network is in one piece, every town has two flights, the map
-  has its inland towers, and the tangle has its crossings. The maker retries for the last two, but no
-  proof says so.
+- That a name on a map is inside the frame and nearest its own tower, on pages and on crowded maps,
+  and that a tower's number is too, and is clear of towers, names and other numbers. The tests don't
+  render them, so their widths are estimates.
+- That no fewer labels would do for an ungraded puzzle. That the network is in one piece, every town
+  has two flights, the map has its inland towers, and the tangle has its crossings. The maker retries
+  for the last two, but no proof says so.
 - That the maker, which retries until it has a good puzzle, gets there, and passes the checks above.
-  Ten towns take about 40 ms.
-- The options and the saving of files, with the pages sent to names, links, pipes and standard output.
+  Ten towns take about 40 ms. A script gives graded puzzles two seconds each, and the slowest of
+  30,000 took under 0.1 s.
+- The options and the saving of files, with the outputs sent to names, links, pipes and standard
+  output.
