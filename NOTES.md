@@ -1,7 +1,11 @@
 # Notes
 
 ## Open questions about the spec
-None.
+- **What should `--label` do where it would make a graded puzzle easier?** It's refused, since the
+  page would break rule 8, and printing the easier grade would lead back to another puzzle, against
+  rule 7. That's common. Of the unlabeled towns in 200 puzzles of each kind, it refuses none if easy;
+  43%, 14% and 4% if medium, with six, eight and ten towns; and 100%, 49% and 34% if hard. The
+  alternative is to let the foot's grade mean the grade before the label was added.
 
 ## Rules that must always hold
 1. Every tower gets exactly one town, and every town exactly one tower.
@@ -17,6 +21,8 @@ None.
    key.
 9. Every hint is true: each step places a town where the key has it, and each failure shown really
    follows.
+10. A page made with `--label` shows that town at the key's tower, and is otherwise the puzzle that its
+    number always gave. Without `--label`, every page and all the hints are as they were before it.
 
 ## Other rules
 ### Puzzles
@@ -37,6 +43,17 @@ None.
 - A map of six or seven towers has at least one inside the others, eight or nine have two, and ten
   have three.
 
+### A chosen town
+- `--label` adds its label to the finished puzzle. The limits on labels, and the rule that none is
+  spare, are about the puzzle before that.
+- The town is drawn like any labeled one, so names and numbers near it may move to make room. It
+  starts placed in the hints, and their `Grade:` line is that of the puzzle with the label.
+- The foot ends with the initial, as a capital, after any grade: `· easy · B labeled`. If the town was
+  labeled already, nothing changes, not even the foot.
+- A label that would change a graded puzzle's grade is refused, like any value that can't be used: the
+  exit code is 2, the message names `--label`, and nothing is written. With no `--seed`, another
+  random number is tried instead, until one suits.
+
 ### Steps and grades
 - Towers are numbered from 1, top to bottom, then left to right. Labeled towns start placed, and a
   route is drawn once both its towns are placed.
@@ -56,7 +73,7 @@ None.
 - Each town has its own initial, which is what the reader writes in a tower.
 - A name on a map is inside the frame, and centered nearer its own tower than any other. Within that
   it goes where there's most room, which on the key may be over a route.
-- Both pages of a graded puzzle end their foot with the grade, and both maps have each tower's number
+- Both pages of a graded puzzle have the grade in their foot, and both maps have each tower's number
   beside it: inside the frame, nearest that tower, and clear of towers, names and other numbers. On
   the key, a number may lie over a route. An ungraded puzzle's pages have neither, though its hints
   number the towers in the same way.
