@@ -2,10 +2,11 @@
 // any grade at the foot. So a failure here means that those keys would no longer fit. Mend the
 // code, and leave the expected values alone.
 //
-// Only the last test pins the look of a page, which is free to change if the owner asks for that.
+// Only the last two tests pin the look of a page, which is free to change if the owner asks.
 import codec
 import sha256
 import ./graded { Level }
+import ./hints
 import ./maker
 import ./names
 import ./pages
@@ -87,4 +88,18 @@ test "ungraded pages are what they were before there were grades, byte for byte"
   }
 
   expect codec.hex(sha256.sha256(drawn)[..8]) == "d6d21736c28bc8ab"
+}
+
+test "graded pages and hints are what they were before a town could be chosen, byte for byte" {
+  set_time_limit(120s)
+  var drawn = ""
+  for count in 6..=10 {
+    for level in Level.all {
+      solved = graded.make(1, count, level)
+      drawn += pages.puzzle_page(solved.puzzle, 1, level.grade)
+      drawn += pages.key_page(solved, 1, level.grade) + hints.text(solved, 1, level.grade)
+    }
+  }
+
+  expect codec.hex(sha256.sha256(drawn)[..8]) == "36eeef35d313aeb3"
 }
