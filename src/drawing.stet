@@ -62,7 +62,7 @@ pub fn solved_map(names: [Text], solved: Solved, is_numbered: Bool) -> Html {
   var parts: List<Html> = [grid()]
   parts.append(route_lines(spots, solved.puzzle.routes))
   for town, at in spots {
-    is_given = solved.puzzle.labels.any(label => label.town == town)
+    is_given = solved.puzzle.is_labeled(town)
     parts.push(named_tower(edit sheet, at, names[town], if is_given { "given" } else { "town" }))
   }
 

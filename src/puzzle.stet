@@ -25,6 +25,8 @@ pub data Puzzle { towers: Towers, routes: List<Route>, labels: List<Label> }
 
 pub fn Puzzle.size(self) -> Size { @towers.points.size }
 
+pub fn Puzzle.is_labeled(self, town: Size) -> Bool { @labels.any(label => label.town == town) }
+
 // Whether this is an answer to the puzzle.
 pub spec fn solves(puzzle: Puzzle, placement: [Int]) -> Bool {
   placement.size == puzzle.size() and breaks_no_rule(puzzle, placement)

@@ -1,6 +1,6 @@
 // Finds every answer to a puzzle, by placing one town at a time and backing up at a dead end.
 import ./geometry { Point, segments_cross }
-import ./puzzle { Puzzle, Route, breaks_no_rule, solves }
+import ./puzzle { Label, Puzzle, Route, breaks_no_rule, solves }
 
 // A puzzle with its one answer. Nothing else can be drawn as a key.
 pub type Solved { pub readonly puzzle: Puzzle, pub readonly answer: List<Int> }
@@ -24,6 +24,15 @@ pub fn Solved.of(puzzle: Puzzle) -> Solved? {
   answer = try found.first()
   if found.any(other => other != answer) { return none }
   Solved { puzzle, answer }
+}
+
+// The same puzzle with one more town labeled. There's no need to search again, as a label that the
+// answer keeps can't let in another.
+pub fn Solved.with_label(self, town: Size) -> Solved {
+  require town < @puzzle.size(), not @puzzle.is_labeled(town)
+
+  labels = @puzzle.labels + [Label { town, tower: @answer[town] }]
+  Solved { puzzle: Puzzle { ..@puzzle, labels }, answer: @answer }
 }
 
 pub fn answers(puzzle: Puzzle) -> List<List<Int>> {

@@ -1,6 +1,5 @@
 import random
 import ./model
-import ./puzzle { Label }
 import ./towers { Towers, scatter }
 
 // Four towers at the corners of a square, in order around it, and a round trip of four towns.
@@ -24,6 +23,12 @@ test "a puzzle is solved only if it has exactly one answer" {
   expect Solved.of(round_trip([(0, 0), (2, 2)])) is none  // It can still be mirrored.
   expect Solved.of(round_trip([(0, 0), (1, 2)])) is none  // Two routes have to cross.
   expect Solved.of(round_trip([(0, 0), (1, 0)])) is none  // Two towns want one tower.
+}
+
+test "one more label leaves the same puzzle, with the same answer" {
+  solved = Solved.of(round_trip([(0, 0), (1, 3)])) else panic("two labels pin it down")
+  (town, tower) = each((2, 2), (3, 1))
+  expect Solved.of(round_trip([(0, 0), (1, 3), (town, tower)])) == solved.with_label(town)
 }
 
 test "the search finds just what trying every order finds" {
