@@ -7,11 +7,11 @@ import ./solver { Solved }
 import ./steps { Grade, Step }
 import ./towers { tower_number }
 
-// `grade` is the one on the puzzle's page, if it has one.
-pub fn text(solved: Solved, seed: u64, grade: Grade? = none) -> Text {
-  proved require pages.is_true_of(solved.puzzle, grade)
+// `grade` and `added` are those on the puzzle's page, if it has them.
+pub fn text(solved: Solved, seed: u64, grade: Grade? = none, added: Size? = none) -> Text {
+  proved require pages.is_true_of(solved.puzzle, grade, added)
 
-  foot = pages.foot(solved.puzzle, seed, grade)
+  foot = pages.foot(solved.puzzle, seed, grade, added)
   var lines = "{foot}\nGrade: {steps.grade(solved.puzzle).words}\n"
   for hint in steps.working(solved) {
     lines.add(match hint {

@@ -17,18 +17,22 @@ const height = panel_top + panel_size + 48
 // What differs between one kind of page and another.
 data Content { title: Str, first_line: Str, second_line: Str, map_caption: Str, map: Html }
 
-// No page can be drawn with a grade that isn't its puzzle's.
-pub spec fn is_true_of(shown: Puzzle, grade: Grade?) -> Bool {
-  grade is none or grade == steps.grade(shown)
+// No page can be drawn with a grade that isn't its puzzle's, or call a town labeled that isn't.
+pub spec fn is_true_of(shown: Puzzle, grade: Grade?, added: Size?) -> Bool {
+  (grade is none or grade == steps.grade(shown))
+    and if added is some(town) {
+      any label in shown.labels { label.town == town }
+    }
 }
 
-// This isn't given the answer, so it can't give it away. `grade` is none for an ungraded puzzle.
-pub fn puzzle_page(shown: Puzzle, seed: u64, grade: Grade? = none) -> Text {
-  proved require is_true_of(shown, grade)
+// This isn't given the answer, so it can't give it away. `grade` is none for an ungraded puzzle,
+// and `added` is the town whose label was added to the puzzle that the number gives, if any.
+pub fn puzzle_page(shown: Puzzle, seed: u64, grade: Grade? = none, added: Size? = none) -> Text {
+  proved require is_true_of(shown, grade, added)
   claim solver.answers never called  // Nor does it work the answer out.
 
   towns = town_names(shown, seed, grade)
-  page(shown, seed, grade, Content {
+  page(shown, seed, grade, added, Content {
     title: "Uncross the Airship Routes",
     first_line: "Write a different town’s initial in each blank tower, so that all the flights can be drawn",
     second_line: "on the map as straight lines and no two cross. There is only one way to do it.",
@@ -42,11 +46,11 @@ pub fn puzzle_page(shown: Puzzle, seed: u64, grade: Grade? = none) -> Text {
   })
 }
 
-pub fn key_page(solved: Solved, seed: u64, grade: Grade? = none) -> Text {
-  proved require is_true_of(solved.puzzle, grade)
+pub fn key_page(solved: Solved, seed: u64, grade: Grade? = none, added: Size? = none) -> Text {
+  proved require is_true_of(solved.puzzle, grade, added)
 
   towns = town_names(solved.puzzle, seed, grade)
-  page(solved.puzzle, seed, grade, Content {
+  page(solved.puzzle, seed, grade, added, Content {
     title: "Uncross the Airship Routes: The Key",
     first_line: "These are the same flights twice: as a tangle, and with each town at its own tower.",
     second_line: "The filled towers were given. Any other way to name the rest makes two routes cross.",
@@ -55,19 +59,21 @@ pub fn key_page(solved: Solved, seed: u64, grade: Grade? = none) -> Text {
   })
 }
 
-pub fn foot(shown: Puzzle, seed: u64, grade: Grade?) -> Text {
-  proved require is_true_of(shown, grade)
+pub fn foot(shown: Puzzle, seed: u64, grade: Grade?, added: Size?) -> Text {
+  proved require is_true_of(shown, grade, added)
 
-  ending = if grade is some(printed) { " · {printed.words}" } else { "" }
-  "No. {seed} · {shown.size()} towns · {shown.routes.size} flights{ending}"
+  var line = "No. {seed} · {shown.size()} towns · {shown.routes.size} flights"
+  if grade is some(printed) { line.add(" · {printed.words}") }
+  if added is some(town) { line.add(" · {names.initial(town)} labeled") }
+  line
 }
 
 fn town_names(shown: Puzzle, seed: u64, grade: Grade?) -> List<Text> {
   names.for_seed(seed, grade)[..shown.size()]
 }
 
-fn page(shown: Puzzle, seed: u64, grade: Grade?, content: Content) -> Text {
-  proved require is_true_of(shown, grade)
+fn page(shown: Puzzle, seed: u64, grade: Grade?, added: Size?, content: Content) -> Text {
+  proved require is_true_of(shown, grade, added)
 
   (left, right) = (gutter, 2 * gutter + panel_size)
   tangle = drawing.tangle(town_names(shown, seed, grade), shown.routes)
@@ -86,7 +92,7 @@ fn page(shown: Puzzle, seed: u64, grade: Grade?, content: Content) -> Text {
     {tangle}</g>
     <g id="map" transform="translate({right} {panel_top})">
     {content.map}</g>
-    <text class="footer" x="{width / 2}" y="{height - 19}">{foot(shown, seed, grade)}</text>
+    <text class="footer" x="{width / 2}" y="{height - 19}">{foot(shown, seed, grade, added)}</text>
     </svg>
 
     """

@@ -349,3 +349,39 @@ test "a graded puzzle as it's drawn has one answer, and its map shows no more th
   expect map.labels().sorted() == labels.map(label => (Int(label.town), Int(label.tower)))
   expect map.shapes.size == 3 + 19 + 2 * count + 2 * labels.size + 1 + count
 }
+
+// Each filled tower's town and position, in order of town.
+fn Panel.given(self) -> List<(Int, (Int, Int))> {
+  filled = @all_of("circle").filter(disc => disc.get("class") == "given")
+  filled.map(disc => position(disc, "cx", "cy")).map(at => (@town_at(at), at)).sorted()
+}
+
+test "both pages gain an added town at the key's tower, and its initial at the foot, and no more" {
+  set_time_limit(120s)
+
+  // An easy puzzle keeps its grade whichever town is added.
+  (count, is_graded) = each((4, false), (7, false), (10, false), (6, true), (10, true))
+  grade: Grade? = if is_graded { :easy } else { none }
+  seed = u64(each(0..2))
+  made = if is_graded { graded.make(seed, count, :easy) } else { maker.make(seed, count) }
+  plain = [puzzle_page(made.puzzle, seed, grade), key_page(made, seed, grade)]
+  key = read_panel(plain[1], "map")
+  for town in 0..count {
+    if made.puzzle.is_labeled(town) { continue }
+    solved = made.with_label(town)
+    (letter, at) = key.initials[town]
+    both = [puzzle_page(solved.puzzle, seed, grade, town), key_page(solved, seed, grade, town)]
+    for i, svg in both {
+      (map, before) = (read_panel(svg, "map"), read_panel(plain[i], "map"))
+      expect map.given() == (before.given() + [(Int(town), at)]).sorted()
+      expect Set.of(map.initials) == Set.of(before.initials + [(letter, at)])
+      expect Set.of(map.names) == Set.of(before.names + [key.names[town]])
+      expect map.discs == before.discs and map.lines == before.lines
+      expect map.numbers.map(((digits, _)) => digits) == before.numbers.map(((digits, _)) => digits)
+      expect read_panel(svg, "tangle") == read_panel(plain[i], "tangle")
+
+      foot = plain[i].cut_text("class=\"footer\"").1?.cut('<').0 else panic("a page has no foot")
+      expect svg.contains("{foot} · {letter} labeled</text>")
+    }
+  }
+}
