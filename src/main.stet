@@ -2,9 +2,10 @@
 // and its hints.
 import cli
 import io
+import ./edition { Edition }
 import ./graded { GradedCount, Level }
 import ./hints
-import ./maker
+import ./names
 import ./pages
 import ./towers { TownCount }
 
@@ -13,18 +14,22 @@ data Options {
   towns: Int = 8,  // how many towns (4 to 10)
   seed: u64?,      // the puzzle's number, which is random if it's left out
   grade: Level?,   // make a puzzle of this grade, with 6 towns or more
+  label: Text?,    // label the town with this initial too
   out: cli.File?,  // save the puzzle here, in place of printing it
   key: cli.File?,  // save the answer key here
   hints: Bool,     // print the working, in place of the puzzle
 }
   // The range isn't on the field, so that even three towns are refused in the name of --grade.
   where grade is none or GradedCount.of(towns) is not none, "--grade needs 6 to 10 towns",
-    TownCount.of(towns) is not none, "--towns must be 4 to 10"
+    TownCount.of(towns) is not none, "--towns must be 4 to 10",
+    label is none or chosen_town(label, towns) is not none,
+    "--label must be the initial of a town in this puzzle"
 
 Options is cli.Cli {
   towns as "-n --towns",
   seed as "-s --seed",
   grade as "-g --grade",
+  label as "--label LETTER",
   out as "-o --out FILE",
   key as "-k --key FILE"
 }
@@ -45,24 +50,46 @@ fn main() -> u8 {
 
 fn run(options: Options) {
   refuse_shared_file(options)
-  seed = options.seed else u64(Random.below(random_seeds))
+  Edition { seed, solved, added } = make_edition(options)
   grade = options.grade?.grade
-  solved = match options.grade {
-    some(level) => graded.make(seed, options.towns, level)
-    none => maker.make(seed, options.towns)
-  }
-
   if options.out is not none or not options.hints {
-    io.save_or_print(options.out?.path(), add => add(pages.puzzle_page(solved.puzzle, seed, grade)))
+    io.save_or_print(
+      options.out?.path(),
+      add => add(pages.puzzle_page(solved.puzzle, seed, grade, added)),
+    )
   }
 
   if options.key is some(file) {
     // A link that led nowhere before may lead to the puzzle now.
     refuse_shared_file(options)
-    io.save_or_print(file.path(), add => add(pages.key_page(solved, seed, grade)))
+    io.save_or_print(file.path(), add => add(pages.key_page(solved, seed, grade, added)))
   }
 
-  if options.hints { io.with_stdout(add => add(hints.text(solved, seed, grade))) }
+  if options.hints {
+    io.with_stdout(add => add(hints.text(solved, seed, grade, added)))
+  }
+}
+
+fn make_edition(options: Options) -> Edition {
+  chosen = chosen_town(options.label, options.towns)
+  loop {
+    seed = options.seed else u64(Random.below(random_seeds))
+    if edition.make(seed, options.towns, options.grade, chosen) is some(made) { return made }
+
+    // If no number was asked for, another will do.
+    if options.seed is not none {
+      fail cli.invalid(
+        "airships",
+        "--label would make this puzzle easier than its grade: try another town or number",
+      )
+    }
+  }
+}
+
+// Returns none unless the letter is the initial of one of the first `count` towns.
+fn chosen_town(letter: Text?, count: Int) -> Size? {
+  town = try names.town_of(try letter)
+  if town < count { town } else { none }
 }
 
 fn refuse_shared_file(options: Options) {

@@ -1,5 +1,6 @@
 // These tests run the real main on a simulated machine.
 import server/scenarios { CommandResult, read_file, run_command, write_file }
+import ./maker
 import ./model_steps
 
 fn with_tool(scene: fn()) { scenarios.run(main, autostart: false, scene) }
@@ -252,5 +253,162 @@ test "with no grade, a wrong count of towns is refused as such" with scenarios {
   with_tool(() => {
     expect run_command("-n {each(3, 11)}")
       == CommandResult { exit_code: 2, stderr: "airships: --towns must be 4 to 10 (see --help)\n" }
+  })
+}
+
+test "a chosen town starts placed in the hints, and is named in their first line" with scenarios {
+  with_tool(() => {
+    expect run_command("--towns 5 --seed 1 --label C --hints") == printing("""
+      No. 1 · 5 towns · 8 flights · C labeled
+      Grade: medium
+      D at 5? Then no tower for E.
+      So D at 2.
+      E at 5: its only tower.
+      """)
+  })
+}
+
+test "a small letter is printed as a capital" with scenarios {
+  with_tool(() => {
+    expect run_command("--towns 7 --seed 1 --label f --hints") == printing("""
+      No. 1 · 7 towns · 11 flights · F labeled
+      Grade: beyond hard
+      The key has A at 3.
+      E at 5? Then no town for 7.
+      So E at 7.
+      D at 5? Then no tower for G.
+      So D at 1.
+      G at 5: its only tower.
+      """)
+  })
+}
+
+test "a chosen town comes after the grade, and is on both saved pages" with scenarios {
+  with_tool(() => {
+    options = "--towns 10 --seed 7 --grade easy --label B --hints --out p.svg --key k.svg"
+    expect run_command(options) == printing("""
+      No. 7 · 10 towns · 19 flights · easy · B labeled
+      Grade: easy
+      C at 8: its only tower.
+      E at 2: its only tower.
+      J at 3: its only tower.
+      G at 1: its only tower.
+      """)
+
+    solved = graded.make(7, 10, :easy).with_label(1)
+    expect read_file("p.svg") == pages.puzzle_page(solved.puzzle, 7, :easy, added: 1)
+    expect read_file("k.svg") == pages.key_page(solved, 7, :easy, added: 1)
+  })
+}
+
+test "a medium puzzle can take a label that leaves it medium" with scenarios {
+  with_tool(() => {
+    expect run_command("--seed 7 --grade medium --label C --hints") == printing("""
+      No. 7 · 8 towns · 13 flights · medium · C labeled
+      Grade: medium
+      G at 2? Then no town for 1.
+      So G at 7.
+      B at 2? Then no town for 6.
+      So B at 6.
+      H at 2: its only tower.
+      D at 1: its only tower.
+      """)
+  })
+}
+
+test "the last town that's chosen counts, even if it's labeled already" with scenarios {
+  with_tool(() => {
+    options = "--towns 10 --seed 7 --grade easy --label J --label D --hints"
+    expect run_command(options) == printing("""
+      No. 7 · 10 towns · 19 flights · easy
+      Grade: easy
+      J at 3: its only tower.
+      C at 8: its only tower.
+      B at 10: its only tower.
+      E at 2: its only tower.
+      G at 1: its only tower.
+      """)
+  })
+}
+
+test "an ungraded puzzle and its key are saved with a chosen town" with scenarios {
+  with_tool(() => {
+    expect run_command("--towns 5 --seed 1 --label E --out p.svg --key k.svg") == CommandResult {}
+    solved = maker.make(1, 5).with_label(4)
+    expect read_file("p.svg") == pages.puzzle_page(solved.puzzle, 1, added: 4)
+    expect read_file("k.svg") == pages.key_page(solved, 1, added: 4)
+  })
+}
+
+test "choosing a town that's labeled already changes nothing" with scenarios {
+  with_tool(() => {
+    (options, letter) = each(("-n 5 -s 1", "a"), ("-n 6 -s 1 -g hard", "B"))
+    expect run_command("{options} --hints -o p.svg -k k.svg --label {letter}")
+      == run_command("{options} --hints -o plain-p.svg -k plain-k.svg")
+    for file in ["p.svg", "k.svg"] {
+      expect read_file(file) is not none and read_file(file) == read_file("plain-{file}")
+    }
+  })
+}
+
+test "a label that's no town's initial is refused, and nothing is written" with scenarios {
+  with_tool(() => {
+    wrong = each(
+      "--towns 6 --seed 1 --label G",
+      "--towns 10 --seed 1 --label Amber --hints",
+      "-n 10 --label K",
+      "--label i",
+      "--label AB",
+      "--label 1",
+      "--label É",
+      "--label=",
+      "--label A --label Z",
+    )
+
+    expect run_command(wrong + each("", " -o p.svg -k k.svg")) == CommandResult {
+      exit_code: 2,
+      stderr: "airships: --label must be the initial of a town in this puzzle (see --help)\n",
+    }
+
+    expect read_file("p.svg") is none and read_file("k.svg") is none
+  })
+}
+
+test "a label that would make a graded puzzle easier is refused, and nothing is written"
+    with scenarios {
+  with_tool(() => {
+    write_file("p.svg", "an earlier page")
+    refused = run_command("-n 6 -s 1 -g hard --label A" + each("", " --hints -o p.svg -k k.svg"))
+    expect refused.exit_code == 2 and refused.stdout == ""
+    expect refused.stderr.contains("--label would make this puzzle easier than its grade")
+    expect read_file("p.svg") == "an earlier page" and read_file("k.svg") is none
+  })
+}
+
+// Two in three of these puzzles can't take the label.
+test "with no number, one is found that keeps its grade with the chosen town" with scenarios {
+  with_tool(() => {
+    for _ in 0..8 {
+      first = run_command("-n 6 -g hard --label A --hints")
+      seed = first.stdout.words().get(1) else panic("the hints have no number")
+      expect first.stdout.lines()[1] == "Grade: hard" and not first.stdout.contains("A at")
+      expect run_command("-n 6 -g hard --label A --hints -s {seed}") == first
+    }
+  })
+}
+
+// Without the label, this one is hard.
+test "an ungraded puzzle's hints give the grade that it has with the chosen town" with scenarios {
+  with_tool(() => {
+    expect run_command("-n 6 -s 1 --label C --hints") == printing("""
+      No. 1 · 6 towns · 10 flights · C labeled
+      Grade: medium
+      D at 4? Then no tower for E.
+      D at 6? Then no tower for F.
+      So D at 3.
+      E at 6? Then no tower for F.
+      So E at 4.
+      F at 6: its only tower.
+      """)
   })
 }

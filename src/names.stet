@@ -26,6 +26,16 @@ pub fn for_seed(seed: u64, grade: Grade? = none) -> List<Text> {
 
 pub fn initial(town: Size) -> Text { names_by_initial[town][0][..1] }
 
+// The town that has this initial, which may be a capital or a small letter.
+pub fn town_of(letter: Str) -> Size? {
+  names_by_initial.find_where(names => names[0][..1] == letter.upper_ascii())
+}
+
+test "an initial in either case leads back to its town" {
+  town = each(0..10)
+  expect town_of(initial(town)) == town and town_of(initial(town).lower_ascii()) == town
+}
+
 test "the initials run from A to J" (seed: u64, grade: Grade?) {
   expect for_seed(seed, grade).map(name => "{name[..1]}").join("") == "ABCDEFGHIJ"
 }
