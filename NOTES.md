@@ -21,8 +21,8 @@
    key.
 9. Every hint is true: each step places a town where the key has it, and each failure shown really
    follows.
-10. A page made with `--label` shows that town at the key's tower, and is otherwise the puzzle that its
-    number always gave. Without `--label`, every page and all the hints are as they were before it.
+10. A page made with `--label` shows that town at the key's tower, and is otherwise the puzzle that
+    its number always gave. Without `--label`, the option leaves no trace on any page or hint.
 
 ## Other rules
 ### Puzzles

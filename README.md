@@ -14,19 +14,21 @@ page gives nothing away, as their labels alone tell the answer.
     tmp/main > puzzle.svg
     tmp/main --towns 10 --seed 1 --out puzzle.svg --key key.svg
     tmp/main --seed 7 --grade easy --out puzzle.svg --key key.svg --hints > hints.txt
+    tmp/main --seed 7 --grade medium --label C > puzzle.svg
 
 | Option | Meaning |
 |-|-|
 | `-n`, `--towns N` | 4 to 10 towns, or 8 if it's left out |
 | `-s`, `--seed N` | the puzzle's number, which is random if it's left out |
 | `-g`, `--grade WORD` | make an `easy`, `medium` or `hard` puzzle, of 6 to 10 towns |
+| `--label LETTER` | label the town with this initial too |
 | `-o`, `--out FILE` | save the puzzle in place of printing it |
 | `-k`, `--key FILE` | save the key too |
 | `--hints` | print the working in place of the puzzle. `--out` and `--key` still save their pages |
 
-Each page has its number, its count of towns and any grade at the foot. Give those again to get the
-same puzzle, or a key or hints that you didn't save. The exit code is 2 for a wrong option or two
-outputs that would go to one place, and 1 if an output can't be written.
+Each page has its number, its count of towns, and any grade and added label at the foot. Give those
+again to get the same puzzle, or a key or hints that you didn't save. The exit code is 2 for a wrong
+option or two outputs that would go to one place, and 1 if an output can't be written.
 
 ## Grades and hints
 
@@ -48,6 +50,18 @@ to bottom, then left to right.
     C at 5? Then no tower for E.
     So C at 4.
     E at 5: its only tower.
+
+## A chosen town
+
+If a caption says "Set out from Alder", `--label A` puts Alder on the map, at the tower where the key
+has it. It's otherwise the same puzzle, so it may have one label over the limits above. The foot ends
+with `· A labeled`, and the hints start with that town placed. If the town is labeled already,
+nothing changes.
+
+A graded puzzle always has the grade that's printed on it. So a label that would make a medium or hard
+puzzle easier is refused, with exit code 2. Choose another town or number, or leave out `--seed` and
+the program finds a number that suits. A hard puzzle of six towns has no room for another label, so
+there it takes a number that labels that town already.
 
 ## How sure it is
 
@@ -76,19 +90,26 @@ src/board.stet and src/steps.stet end with the terms for choices and hints.
 - The grade is that of the hints: beyond hard just if they quote the key, and otherwise easy if no
   step rules out a choice, medium if none rules out more than two, and hard if one does. That the
   narrowest step is always taken, and the key only when there's no step, is only tested.
+- A chosen town is labeled at the key's tower. The towers, flights, other labels and answer are those
+  of the puzzle without it, and there's still no second answer. If no town is chosen, or it's labeled
+  already, the puzzle doesn't change. A town of the puzzle is refused only if it would change the
+  grade that was asked for, and no page can be handed a town to call labeled that isn't. Reading the
+  letter, keeping the names, and drawing the town and the foot are only tested.
 
 **Checked on every run,** where it's proved that no puzzle gets past without it
-- The search is run on the finished puzzle, and has to find exactly one answer. That is the key.
+- The search is run on the finished puzzle, before any `--label`, and has to find exactly one answer.
+  That is the key.
 - The line between every two towers, used or not, has to pass the clearance test for every other.
 - The puzzle has to have as many towns as were asked for, towers near each side of the map, and a
   label. An ungraded one may have three, or two on six towns or fewer, and a graded one may label half
-  its towns, rounded up.
+  its towns, rounded up, before any `--label`.
 - A graded puzzle is worked out without its key, and has to get exactly the grade that was asked for.
-  Its pages and hints can't be handed any other grade to print.
+  It's graded again if a label is added. Its pages and hints can't be handed any other grade to print.
 
 **Only tested**
 - That a number gives the puzzle that it always gave. 52 numbers are pinned at each size and grade,
-  with their names and answers, and the pages of 21 ungraded puzzles byte for byte.
+  with their names and answers, and byte for byte, the pages of 21 ungraded puzzles and the pages
+  and hints of 15 graded ones.
 - The order of the steps, their ties and their wording. Hints are compared word for word with a slow,
   separate model, which also grades the graded puzzles, and finds that none has a spare label.
 - That no town has a usual tower, over 40 ungraded puzzles of each size and 1,000 of four towns. Over
