@@ -58,6 +58,9 @@ has it. It's otherwise the same puzzle, so it may have one label over the limits
 with `· A labeled`, and the hints start with that town placed. If the town is labeled already,
 nothing changes.
 
+The letter chooses only the initial. Another number or grade may call that town Amber, so take the
+caption's name from the finished page.
+
 A graded puzzle always has the grade that's printed on it. So a label that would make a medium or hard
 puzzle easier is refused, with exit code 2. Choose another town or number, or leave out `--seed` and
 the program finds a number that suits. A hard puzzle of six towns has no room for another label, so
@@ -68,43 +71,45 @@ there it takes a number that labels that town already.
 The rules are in NOTES.md. src/rules.stet states the first five as the proofs use them, and
 src/board.stet and src/steps.stet end with the terms for choices and hints.
 
+The proofs are about the puzzle and its steps, before they're drawn or put into words. Reading the
+options and passing them on, naming the towns, drawing the pages and wording the hints are only tested.
+
 **Proved**
 - The search finds every answer to a puzzle, and nothing else. An answer gives each tower exactly
   one town, keeps the labels, and has no two routes that cross, touch or overlap, except at a town
   that they both serve.
-- The crossing test, which uses only whole numbers, is right. Routes that it says cross do meet
-  between their ends, and on a map that passes the clearance test, no others meet away from a town
-  that they share.
-- On such a map, the line between any two towers is at least one grid square from every other tower,
-  all along its length.
+- Crossings are decided exactly, in whole numbers. Two routes count as crossing just when they meet
+  away from a town that they share.
+- The line between any two towers is at least one grid square from every other tower, all along its
+  length.
 - Towers are at least three squares apart.
-- Turning grid positions into pixels changes nothing about which routes meet, and leaves a route two
-  radii of a tower's disc from any third tower's center. The proof stops at those numbers: that the
-  SVG uses them, and the towers' legs and the widths of lines, are only tested.
+- Scaling the grid up to pixels changes nothing about which routes meet, and keeps a route a tower's
+  width from the center of any third tower. That's the width of its disc: room for its legs and for
+  the thickness of a line is only tested.
 - The code that draws the puzzle page isn't given the answer, and never runs the search. That
   doesn't stop a reader from guessing: with four towns, the labels alone tell the answer.
 - Every hint places a town where the key has it, and together they place all that aren't labeled.
-- Each step accounts for every choice of its town or tower: it places one, and shows the others
-  failing. In each failure, every step shown is forced, and the town or tower at the end has no choice.
-  The proof stops at those facts. Putting them into words is only tested.
-- The grade is that of the hints: beyond hard just if they quote the key, and otherwise easy if no
-  step rules out a choice, medium if none rules out more than two, and hard if one does. That the
-  narrowest step is always taken, and the key only when there's no step, is only tested.
-- A chosen town is labeled at the key's tower. The towers, flights, other labels and answer are those
-  of the puzzle without it, and there's still no second answer. If no town is chosen, or it's labeled
-  already, the puzzle doesn't change. A town of the puzzle is refused only if it would change the
-  grade that was asked for, and no page can be handed a town to call labeled that isn't. Reading the
-  letter, keeping the names, and drawing the town and the foot are only tested.
+- Each step covers every choice of its town or tower: it places one, and rules out the others. A choice
+  is ruled out only by forced steps that leave some town or tower with no choice.
+- The grade matches the hints. It's beyond hard just when they quote the key. Otherwise it's easy if
+  no step rules out a choice, hard if some step rules out three or more, and medium in between. That
+  the hints take the narrowest step, and quote the key only when there's no step, is only tested. So
+  it isn't proved that a puzzle is as hard as its grade says.
+- `--label` puts its town at the key's tower. The towers, flights, other labels and answer don't
+  change, and there's still no second answer. If no town is chosen, or it's labeled already, the
+  puzzle doesn't change at all.
+- `--label` refuses a town of the puzzle only if it would change the grade that was asked for.
+- A grade passed on for a page's foot is that puzzle's grade, and a town passed on as labeled is
+  labeled.
 
-**Checked on every run,** where it's proved that no puzzle gets past without it
-- The search is run on the finished puzzle, before any `--label`, and has to find exactly one answer.
-  That is the key.
-- The line between every two towers, used or not, has to pass the clearance test for every other.
-- The puzzle has to have as many towns as were asked for, towers near each side of the map, and a
-  label. An ungraded one may have three, or two on six towns or fewer, and a graded one may label half
-  its towns, rounded up, before any `--label`.
+**Checked on every run.** It's proved that no puzzle is made without passing these checks.
+- Before any `--label`, the search has to find exactly one answer. That is the key.
+- The line between every two towers, used or not, has to keep one square from every other tower.
+- The puzzle has to have as many towns as were asked for, and towers near each side of the map.
+- Before any `--label`, it has to have at least one label. An ungraded puzzle may have up to three, or
+  two on six towns or fewer. A graded one may label up to half its towns, rounded up.
 - A graded puzzle is worked out without its key, and has to get exactly the grade that was asked for.
-  It's graded again if a label is added. Its pages and hints can't be handed any other grade to print.
+  It's graded again if a label is added.
 
 **Only tested**
 - That a number gives the puzzle that it always gave. 52 numbers are pinned at each size and grade,
