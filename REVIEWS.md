@@ -35,3 +35,43 @@ README.md or NOTES.md allows each of these, or the ticket does, so none is count
    labels and the map's shape alone was right in all of 2,000 puzzles of four towns, as README.md
    warns. With five it was right in 27%, where chance gives 17%. With six it was within three points of
    chance.
+
+## 2027-01-09, at 369eb7b: one cosmetic bug
+
+### What was tried
+This looked where the review above didn't, so it didn't check the answers, grades or hints again.
+
+- The maps' names on both pages of 66,000 puzzles (numbers 1000 to 3999, at every size and grade),
+  measured with Chromium's own letter sizes in two fonts. The worst were rendered. No name on a puzzle
+  page met the frame, a tower, a number or another name. Keys are below.
+- The same puzzles against each other. No map came twice. A number's ungraded map is sometimes part of
+  its next size's (27% from eight towns to nine), but the answers agree no more than by chance.
+- 600 random graded puzzles with `--label`, each made again from its foot alone. The pages and hints
+  came back byte for byte.
+- About 90 more command lines: joined and repeated options, a bad value before a good one, other ways
+  to write a number, `-` as a file, long and non-UTF-8 file names, appending, and a save that's cut
+  short. Each did as asked or was refused with a message, and a failed save left the old file whole.
+- Four runs at once to the same files, and runs that were killed part way. No page was left half
+  written.
+
+### Bugs
+1. **A name on the key can cut the map's frame.** It's cosmetic, and the name can still be read.
+   - Input: `--towns 6 --seed 3763 --key key.svg`, or `--seed 2211 --key key.svg`, opened in Chromium.
+   - Right: NOTES.md says that "a name on a map is inside the frame".
+   - Seen: Amber in the first, and Ember in the second, starts on the left side of the frame, and
+     leaves a gap in its line. That's in Liberation Serif, which the page asks for, where a name is up
+     to a pixel over on 135 of the 66,000 keys. With only DejaVu installed, Amber is 7 pixels over,
+     and a name is over on 2,330 keys. Georgia, the page's first choice, wasn't at hand to try.
+   - A mended key would differ from today's, and the ticket for `--label` has every page stay exactly
+     as it is. So the owner may prefer to leave it.
+
+### For the owner to decide
+1. **Two names on the key can run together in a wide font.** With only DejaVu installed, the key of
+   `--towns 6 --seed 1415 --grade hard` has Ember running into Ashby. There were 38 such pairs on the
+   66,000 keys, and none in Liberation Serif. README.md says that the widths are estimates.
+2. **A page that's pasted into HTML restyles the text around it.** The book's own `class="caption"`
+   turned bold and widely spaced, and `title`, `footer` and `name` changed too. The puzzles themselves
+   were drawn rightly, and a page in an `<img>` can't do this.
+3. **A puzzle can be left beside another puzzle's key.** Four runs at once of
+   `--towns 5 --out p.svg --key k.svg` did that in 65 of 200 tries, and all exited with 0. So can a
+   run that's killed between its two saves. Only the numbers on the pages show it.
