@@ -77,6 +77,18 @@ test "and 52 of each size and grade" {
   expect fingerprint(count, level) == expected
 }
 
+test "the hints of a puzzle of each size and grade are what they always were" {
+  set_time_limit(120s)
+  var written = ""
+  for count in 6..=10 {
+    for level in Level.all {
+      written += hints.text(graded.make(1, count, level), 1, level.grade)
+    }
+  }
+
+  expect codec.hex(sha256.sha256(written)[..8]) == "5c74be86919c7d22"
+}
+
 test "ungraded pages are what they were before there were grades, byte for byte" {
   set_time_limit(120s)
   var drawn = ""
@@ -90,16 +102,16 @@ test "ungraded pages are what they were before there were grades, byte for byte"
   expect codec.hex(sha256.sha256(drawn)[..8]) == "d6d21736c28bc8ab"
 }
 
-test "graded pages and hints are what they were before a town could be chosen, byte for byte" {
+test "graded pages are what they were before a town could be chosen, byte for byte" {
   set_time_limit(120s)
   var drawn = ""
   for count in 6..=10 {
     for level in Level.all {
       solved = graded.make(1, count, level)
       drawn += pages.puzzle_page(solved.puzzle, 1, level.grade)
-      drawn += pages.key_page(solved, 1, level.grade) + hints.text(solved, 1, level.grade)
+      drawn += pages.key_page(solved, 1, level.grade)
     }
   }
 
-  expect codec.hex(sha256.sha256(drawn)[..8]) == "36eeef35d313aeb3"
+  expect codec.hex(sha256.sha256(drawn)[..8]) == "c7a5850b337bf665"
 }
