@@ -241,6 +241,26 @@ test "a name stays nearest its own tower, where the only room is toward another"
   check_names(u64(seed), count)
 }
 
+// Where a name is written on a panel.
+fn Panel.name_at(self, name: Str) -> (Int, Int) {
+  texts = @all_of("text").filter(tag => tag.get("class") == "name")
+  position(texts[@names.find_where(other => other == name) else panic("no such name")], "x", "y")
+}
+
+// In DejaVu Serif, each of these two reaches 26 pixels to either side.
+test "Amber and Ember keep 2 pixels inside the frame's line" {
+  (seed, count, name) = each((u64(3763), 6, "Amber"), (u64(2211), 8, "Ember"))
+  (x, _) = read_panel(key_page(maker.make(seed, count), seed), "map").name_at(name)
+  expect x - 26 >= 3
+}
+
+// In DejaVu Serif, Ashby reaches 23 pixels to either side.
+test "Ember and Ashby read as two names" {
+  map = read_panel(key_page(graded.make(1415, 6, :hard), 1415, :hard), "map")
+  (ember, ashby) = (map.name_at("Ember"), map.name_at("Ashby"))
+  expect (ember.0 - ashby.0).abs() > 26 + 23 or (ember.1 - ashby.1).abs() > 18
+}
+
 test "nothing on the puzzle's map tells one blank tower from another" {
   (seed, count) = (u64(each(0..5)), each(4..=10))
   shown = maker.make(seed, count).puzzle
