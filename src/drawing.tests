@@ -16,7 +16,7 @@ fn crowd_around(edit rng: random.Rng, tower: Point) -> List<Point> {
   points
 }
 
-test "anywhere on a crowded map, each name is inside the frame and nearest its own tower" {
+test "anywhere on a crowded map, each name is in the frame, nearest its tower and in the clear" {
   set_time_limit(120s)
   name = each("Gale", "Alder", "Cobalt")
   var rng = random.new(u64(each(0..4)))
@@ -27,10 +27,14 @@ test "anywhere on a crowded map, each name is inside the frame and nearest its o
       for other in towers[1..] { sheet.add_line(towers[0], other) }
 
       spots = towers.map(tower => (tower.x, tower.y))
+      var drawn = spots.map(center => model.tower_ink(center))
       for tower in towers {
         at = sheet.add_name(tower, name)
-        expect model.is_in_frame(name, (at.x, at.y), panel_size)
-        expect model.nearest_towers(spots, (at.x, at.y)) == [(tower.x, tower.y)]
+        ink = model.name_ink(name, (at.x, at.y))
+        expect ink.is_in_frame(panel_size)
+        expect model.nearest_towers(spots, ink.at) == [(tower.x, tower.y)]
+        expect drawn.all(other => ink.is_clear_of(other))
+        drawn.push(ink)
       }
     }
   }
@@ -56,7 +60,7 @@ test "anywhere on a crowded map, each number is in the frame, nearest its tower 
       for tower in crowd {
         at = sheet.add_number(tower, number)
         ink = model.number_ink(number, (at.x, at.y))
-        expect model.is_in_frame(number, ink.at, panel_size)
+        expect ink.is_in_frame(panel_size)
         expect model.nearest_towers(spots, ink.at) == [(tower.x, tower.y)]
         expect drawn.all(other => ink.is_clear_of(other))
         drawn.push(ink)

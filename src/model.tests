@@ -85,27 +85,40 @@ pub fn closest_pass(towers: [(Int, Int)]) -> F64 {
   closest
 }
 
-// Whether a name that's centered at `at` is all inside a square panel, at 8 by 14 pixels a letter.
-pub fn is_in_frame(name: Str, at: (Int, Int), side: Int) -> Bool {
-  min(at.0, side - at.0) >= 4 * name.size and min(at.1, side - at.1) >= 7
-}
-
 // A box on the page, by its center and how far it reaches across and down.
 pub data Ink { at: (Int, Int), reach: (Int, Int) }
 
 // A tower's disc, with its outline and its legs.
 pub fn tower_ink(at: (Int, Int)) -> Ink { Ink { at, reach: (14, 14) } }
 
-// This allows 3 pixels more at each end than `is_in_frame`, for a name with wide letters.
-pub fn name_ink(name: Str, at: (Int, Int)) -> Ink { Ink { at, reach: (4 * name.size + 3, 8) } }
+// The most that a name or a number covers in DejaVu, which is larger than Liberation. These were
+// measured in a browser, so they mustn't be fitted to the code.
+pub fn name_ink(name: Str, at: (Int, Int)) -> Ink {
+  Ink { at, reach: (min((11 * name.size).ceil_div(2), 28), 9) }
+}
 
 pub fn number_ink(number: Str, at: (Int, Int)) -> Ink {
-  Ink { at, reach: (if number.size == 1 { 4 } else { 7 }, 6) }
+  Ink { at, reach: (if number.size == 1 { 5 } else { 9 }, 6) }
 }
 
 pub fn Ink.is_clear_of(self, other: Ink) -> Bool {
   (@at.0 - other.at.0).abs() > @reach.0 + other.reach.0
     or (@at.1 - other.at.1).abs() > @reach.1 + other.reach.1
+}
+
+// A town in the tangle has no legs. Its disc is 14 pixels in radius, with its outline.
+pub fn Ink.is_clear_of_disc(self, center: (Int, Int)) -> Bool {
+  across = max((@at.0 - center.0).abs() - @reach.0, 0)
+  down = max((@at.1 - center.1).abs() - @reach.1, 0)
+  distance((0, 0), (across, down)) > 14.0
+}
+
+// Whether it's all at least 2 pixels inside the line around a square panel. That line is 1.5 wide,
+// and its corners have a radius of 10.
+pub fn Ink.is_in_frame(self, side: Int) -> Bool {
+  across = max(10 + @reach.0 - min(@at.0, side - @at.0), 0)
+  down = max(10 + @reach.1 - min(@at.1, side - @at.1), 0)
+  distance((0, 0), (across, down)) <= 10.0 - 0.75 - 2.0
 }
 
 // The towers that a reader could take a name to belong to, which is more than one if there's a tie.

@@ -1,8 +1,10 @@
 // These tests read a page back as its reader would, from the drawn shapes alone.
 import html
+import ./edition
 import ./graded { Level }
 import ./maker
 import ./model
+import ./towers { TownCount }
 
 data Panel {
   discs: List<(Int, Int)> = [],
@@ -215,20 +217,71 @@ test "the filled towers on both pages are just those that were given" {
   }
 }
 
-fn check_names(seed: u64, count: Int) {
-  solved = maker.make(seed, count)
-  for svg in [puzzle_page(solved.puzzle, seed), key_page(solved, seed)] {
-    map = read_panel(svg, "map")
-    for i, text in map.all_of("text").filter(tag => tag.get("class") == "name") {
-      (name, at) = (map.names[i], position(text, "x", "y"))
-      expect model.is_in_frame(name, at, number(map.all_of("rect")[0], "width"))
-      expect model.nearest_towers(map.discs, at).map(tower => map.town_at(tower)) == [town_of(name)]
+// Where each of `names` is written.
+fn Panel.name_spots(self) -> List<(Int, Int)> {
+  @all_of("text").filter(tag => tag.get("class") == "name").map(text => position(text, "x", "y"))
+}
+
+fn Panel.name_at(self, name: Str) -> (Int, Int) {
+  @name_spots()[@names.find_where(other => other == name) else panic("no such name")]
+}
+
+fn check_names_on(svg: Str) {
+  (tangle, map) = (read_panel(svg, "tangle"), read_panel(svg, "map"))
+  for panel in [tangle, map] {
+    var drawn = panel.numbers.map(((digits, at)) => model.number_ink(digits, at))
+    for name in panel.names {
+      ink = model.name_ink(name, panel.name_at(name))
+      expect ink.is_in_frame(number(panel.all_of("rect")[0], "width"))
+      expect model.nearest_towers(panel.discs, ink.at).map(at => panel.town_at(at))
+        == [town_of(name)]
+      expect panel.discs.all(disc => ink.is_clear_of_disc(disc))
+      expect drawn.all(other => ink.is_clear_of(other))
+      drawn.push(ink)
     }
   }
 }
 
-test "on both pages, each name is inside the map's frame and nearest its own tower" {
+fn check_names(seed: u64, count: Int, level: Level? = none) {
+  solved = if level is some(asked) {
+    graded.make(seed, count, asked)
+  } else {
+    maker.make(seed, count)
+  }
+
+  check_names_on(puzzle_page(solved.puzzle, seed, level?.grade))
+  check_names_on(key_page(solved, seed, level?.grade))
+}
+
+test "on both pages, each name is inside its frame, nearest its own tower and in the clear" {
   check_names(u64(each(0..5)), each(4..=10))
+}
+
+test "so it is with any number, any grade and any chosen town" (
+  seed: u64,
+  count: TownCount,
+  level: Level?,
+  town: Size,
+) {
+  set_time_limit(120s)
+  asked = if count < 6 { none } else { level }
+  made = edition.make(seed, count, asked, town % count)
+    else edition.make(seed, count, asked, none)
+    else panic("only a chosen town is refused")
+  check_names_on(puzzle_page(made.solved.puzzle, seed, asked?.grade, made.added))
+  check_names_on(key_page(made.solved, seed, asked?.grade, made.added))
+}
+
+test "so it is on the pages that the owner tried" {
+  cases: List<(u64, Int, Level?)> = [
+    (3763, 6, none),
+    (2211, 8, none),
+    (1415, 6, :hard),
+    (78, 10, :hard),
+    (58, 4, none),
+  ]
+  (seed, count, level) = each(cases)
+  check_names(seed, count, level)
 }
 
 test "a name stays inside the frame, where its tower is hemmed in at the map's side" {
@@ -239,12 +292,6 @@ test "a name stays inside the frame, where its tower is hemmed in at the map's s
 test "a name stays nearest its own tower, where the only room is toward another" {
   (seed, count) = each((1212, 10), (1629, 8))
   check_names(u64(seed), count)
-}
-
-// Where a name is written on a panel.
-fn Panel.name_at(self, name: Str) -> (Int, Int) {
-  texts = @all_of("text").filter(tag => tag.get("class") == "name")
-  position(texts[@names.find_where(other => other == name) else panic("no such name")], "x", "y")
 }
 
 // In DejaVu Serif, each of these two reaches 26 pixels to either side.
@@ -350,7 +397,7 @@ test "both graded maps number the towers in reading order, each number by its to
     expect map.numbers.size == count
     for i, (digits, at) in map.numbers {
       expect digits == "{i + 1}" and model.nearest_towers(map.discs, at) == [in_order[i]]
-      expect model.is_in_frame(digits, at, number(map.all_of("rect")[0], "width"))
+      expect model.number_ink(digits, at).is_in_frame(number(map.all_of("rect")[0], "width"))
       expect drawn.all(other => model.number_ink(digits, at).is_clear_of(other))
       drawn.push(model.number_ink(digits, at))
     }
@@ -403,5 +450,16 @@ test "both pages gain an added town at the key's tower, and its initial at the f
       foot = plain[i].cut_text("class=\"footer\"").1?.cut('<').0 else panic("a page has no foot")
       expect svg.contains("{foot} · {letter} labeled</text>")
     }
+  }
+}
+
+test "in a tangle of any size, there's room at every town for the widest name" {
+  ring = drawing.tangle(List.filled(each(4..=10), "Cobalt"), []).text()
+  panel = read_panel("<g id='tangle'>{ring}</g>", "tangle")
+  inks = panel.name_spots().map(at => model.name_ink("Cobalt", at))
+  expect inks.size == panel.discs.size >= 4
+  for i, ink in inks {
+    expect ink.is_in_frame(panel_size) and panel.discs.all(disc => ink.is_clear_of_disc(disc))
+    expect inks[..i].all(other => ink.is_clear_of(other))
   }
 }
