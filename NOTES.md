@@ -23,6 +23,8 @@
    follows.
 10. A page made with `--label` shows that town at the key's tower, and is otherwise the puzzle that
     its number always gave. Without `--label`, the option leaves no trace on any page or hint.
+11. In Liberation Serif and in DejaVu Serif, every name on either page is at least 2 pixels inside its
+    frame's line, and touches no other name, no number and no tower's disc.
 
 ## Other rules
 ### Puzzles
@@ -71,8 +73,9 @@
 - The tangle has the towns around a ring from A on, with at least as many crossings as towns, less
   three.
 - Each town has its own initial, which is what the reader writes in a tower.
-- A name on a map is inside the frame, and centered nearer its own tower than any other. Within that
-  it goes where there's most room, which on the key may be over a route.
+- A name on a map is centered nearer its own tower than any other, and keeps off the space straight
+  above and below other towers. Within that it goes where there's most room, which on the key may be
+  over a route.
 - Both pages of a graded puzzle have the grade in their foot, and both maps have each tower's number
   beside it: inside the frame, nearest that tower, and clear of towers, names and other numbers. On
   the key, a number may lie over a route. An ungraded puzzle's pages have neither, though its hints

@@ -30,6 +30,13 @@ Each page has its number, its count of towns, and any grade and added label at t
 again to get the same puzzle, or a key or hints that you didn't save. The exit code is 2 for a wrong
 option or two outputs that would go to one place, and 1 if an output can't be written.
 
+## In a book
+
+The viewer chooses the font. In Liberation Serif and DejaVu Serif, every name is at least 2 pixels
+inside its frame, and clear of towers, numbers and other names. Each name has room to reach 5.5 pixels
+a letter to either side of its center, up to 28 pixels. In a wider font, names may still touch. The
+page asks for Georgia first, which hasn't been measured.
+
 ## Grades and hints
 
 A step looks at all the choices left for one town or one tower, and rules out all but one. An easy
@@ -113,8 +120,8 @@ options and passing them on, naming the towns, drawing the pages and wording the
 
 **Only tested**
 - That a number gives the puzzle that it always gave. 52 numbers are pinned at each size and grade,
-  with their names and answers, and byte for byte, the pages of 21 ungraded puzzles and the pages
-  and hints of 15 graded ones.
+  with their names and answers, and so are the hints of 15 graded puzzles. The pages of those 15 and
+  of 21 ungraded ones are pinned byte for byte, but are renewed when the owner asks for a new look.
 - The order of the steps, their ties and their wording. Hints are compared word for word with a slow,
   separate model, which also grades the graded puzzles, and finds that none has a spare label.
 - That no town has a usual tower, over 40 ungraded puzzles of each size and 1,000 of four towns. Over
@@ -125,9 +132,9 @@ options and passing them on, naming the towns, drawing the pages and wording the
   order. At every size they measure the clearance, and check that the key is uncrossed, that just the
   given towers are filled, that the puzzle's map shows no more than the labels, and that the foot is
   right.
-- That a name on a map is inside the frame and nearest its own tower, on pages and on crowded maps,
-  and that a tower's number is too, and is clear of towers, names and other numbers. The tests don't
-  render them, so their widths are estimates.
+- That every name and number is inside its frame, nearest its own tower, and clear of towers, names and
+  numbers, on pages and on crowded maps. That a tower has room for both, wherever its neighbors put
+  theirs. The tests don't render them, but use the largest sizes that were measured in DejaVu.
 - That no fewer labels would do for an ungraded puzzle. That the network is in one piece, every town
   has two flights, the map has its inland towers, and the tangle has its crossings. The maker retries
   for the last two, but no proof says so.

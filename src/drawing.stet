@@ -25,7 +25,7 @@ pub fn tangle(names: [Text], routes: [Route]) -> Html {
   for town, name in names {
     towns.push(town_disc(spots[town], name, "town"))
     towns.push(
-      name_text(around(center, ring_radius + 50, ring_radius + 30, town, names.size), name)
+      name_text(around(center, ring_radius + 50, ring_radius + 32, town, names.size), name)
     )
   }
 

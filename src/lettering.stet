@@ -3,18 +3,20 @@ import math { tau }
 
 pub data Pixel { x: Int, y: Int }
 
-// A name's box. The widths are estimates, as the viewer chooses the font.
-const letter_width = 8
-const half_height = 7
+// The viewer chooses the font, so lettering gets the room that it takes in DejaVu, which is wider
+// than Liberation. To each side of its center, a name reaches up to 5.5 pixels a letter, and 28 in
+// all.
+const letter_width = 11
+const longest_half_width = 28
+const half_height = 9
+const digit_width = 9
+const digit_half_height = 6
 
 const directions = 24
-const tower_reach = 19  // From a tower's center to just past its legs.
+const tower_reach = 13  // From a tower's center to the tips of its legs, across or down.
+const spacing = 4       // The least space between lettering and a tower or other lettering.
+const edge_spacing = 5  // This leaves 2 pixels inside the frame's line, even in a round corner.
 const ample_room = 8    // With this much space around a name, more is no better.
-
-// A number is in smaller type, and always has this much space from a tower or other lettering.
-const digit_width = 7
-const digit_half_height = 6
-const number_margin = 4
 
 // One of `count` evenly spaced spots on an ellipse, clockwise from the top.
 pub fn around(center: Pixel, x_radius: Int, y_radius: Int, index: Int, count: Int) -> Pixel {
@@ -39,16 +41,25 @@ fn Area.gap(self, other: Area) -> Int {
   )
 }
 
-// What has been drawn so far on a square panel. `taken` has the towers and the lettering.
-pub type Sheet { size: Int, towers: List<Pixel>, taken: List<Area>, route_dots: List<Area> = [] }
-
-pub fn Sheet.new(size: Int, towers: [Pixel]) -> Sheet {
-  Sheet {
-    size,
-    towers,
-    taken: towers.map(center => Area { center, half_width: 13, half_height: 13 }),
+// A tower, with the spots straight above and below it. Other towers' lettering keeps off this, so
+// that those which are lettered first can't leave a later one with no room.
+fn plot(tower: Pixel) -> Area {
+  Area {
+    center: tower,
+    half_width: longest_half_width,
+    half_height: tower_reach + spacing + 2 * half_height,
   }
 }
+
+// What has been drawn so far on a square panel. `taken` has the names and the numbers.
+pub type Sheet {
+  size: Int,
+  towers: List<Pixel>,
+  taken: List<Area> = [],
+  route_dots: List<Area> = [],
+}
+
+pub fn Sheet.new(size: Int, towers: [Pixel]) -> Sheet { Sheet { size, towers } }
 
 // A line is kept as a row of dots, much closer together than a name is high.
 pub fn Sheet.add_line(edit self, from: Pixel, to: Pixel) {
@@ -64,20 +75,23 @@ pub fn Sheet.add_line(edit self, from: Pixel, to: Pixel) {
 }
 
 // Returns the center of the name: below its tower if there's room, and else where there's most.
-// It may have to lie over a route, but it stays on the panel and nearest its own tower.
+// It may have to lie over a route, but over nothing else.
 pub fn Sheet.add_name(edit self, tower: Pixel, name: Str) -> Pixel {
-  @take_roomiest(@spots_beside(tower, name.size * letter_width / 2, half_height, directions / 2))
+  half_wide = min((name.size * letter_width).ceil_div(2), longest_half_width)
+  @take_roomiest(@spots_beside(tower, half_wide, half_height, directions / 2))
 }
 
 // Returns the center of the number: above its tower if there's room, and else where there's most.
 // It may have to lie over a route, but over nothing else. Add all the names first. Only a tower's
 // own name can reach the spots straight above and below it, so one of those is still free.
 pub fn Sheet.add_number(edit self, tower: Pixel, number: Str) -> Pixel {
-  spots = @spots_beside(tower, (number.size * digit_width).ceil_div(2), digit_half_height, 0)
-  @take_roomiest(spots.filter(area => @taken.all(other => area.gap(other) >= number_margin)))
+  @take_roomiest(
+    @spots_beside(tower, (number.size * digit_width).ceil_div(2), digit_half_height, 0)
+  )
 }
 
-// The spots around a tower that are on the panel and nearest it, clockwise from `first_direction`.
+// The free spots around a tower, clockwise from `first_direction`. They lie along a rectangle, so
+// that each just clears the tower.
 fn Sheet.spots_beside(
   self,
   tower: Pixel,
@@ -87,18 +101,24 @@ fn Sheet.spots_beside(
 ) -> List<Area> {
   var choices = List<Area>()
   for turn in 0..directions {
-    center = around(
-      tower,
-      tower_reach + half_wide + 2,
-      tower_reach + half_high + 3,
-      first_direction + turn,
-      directions,
-    )
+    way = around(Pixel { x: 0, y: 0 }, 100, 100, first_direction + turn, directions)
+    longer = max(way.x.abs(), way.y.abs())
+    center = Pixel {
+      x: tower.x + (tower_reach + spacing + half_wide) * way.x / longer,
+      y: tower.y + (tower_reach + spacing + half_high) * way.y / longer,
+    }
+
     area = Area { center, half_width: half_wide, half_height: half_high }
-    if @room_to_edge(area) >= 0 and @is_nearest(tower, center) { choices.push(area) }
+    if @is_free(tower, area) and @is_nearest(tower, center) { choices.push(area) }
   }
 
   choices
+}
+
+fn Sheet.is_free(self, tower: Pixel, area: Area) -> Bool {
+  @room_to_edge(area) >= edge_spacing
+    and @taken.all(other => area.gap(other) >= spacing)
+    and @towers.all(other => other == tower or area.gap(plot(other)) >= spacing)
 }
 
 fn Sheet.take_roomiest(edit self, choices: [Area]) -> Pixel {
@@ -112,7 +132,7 @@ fn Sheet.is_nearest(self, tower: Pixel, to: Pixel) -> Bool {
   @towers.all(other => other == tower or squared_distance(tower, to) < squared_distance(other, to))
 }
 
-// The space between an area and the nearest thing to it, which may be the panel's edge.
+// The space between an area and the nearest lettering or route, or the panel's edge.
 fn Sheet.room(self, area: Area) -> Int {
   var room = @room_to_edge(area)
   for other in @taken { room = min(room, area.gap(other)) }

@@ -2,7 +2,7 @@ const tower = Pixel { x: 100, y: 100 }
 
 test "a name goes below its tower if there's room" {
   var sheet = Sheet.new(200, [tower])
-  expect sheet.add_name(tower, "Alder") == Pixel { x: 100, y: 129 }
+  expect sheet.add_name(tower, "Alder") == Pixel { x: 100, y: 126 }
 }
 
 test "a name keeps off the routes" {
@@ -13,42 +13,51 @@ test "a name keeps off the routes" {
 }
 
 test "a name keeps off the panel's edge and other names" {
-  var sheet = Sheet.new(125, [tower])
+  var sheet = Sheet.new(135, [tower])
   first = sheet.add_name(tower, "Alder")
   second = sheet.add_name(tower, "Brill")
-  for name in [first, second] { expect name.x + 20 < 125 and name.y + 7 < 125 }
-  expect (first.x - second.x).abs() > 40 or (first.y - second.y).abs() > 14
+  for name in [first, second] { expect name.x + 28 < 135 and name.y + 9 < 135 }
+  expect (first.x - second.x).abs() > 56 or (first.y - second.y).abs() > 18
 }
 
 test "a number goes above its tower if there's room, and keeps off a route" {
   var sheet = Sheet.new(200, [tower])
   var crossed = copy sheet
   crossed.add_line(tower, Pixel { x: 100, y: 0 })
-  expect sheet.add_number(tower, "7") == Pixel { x: 100, y: 72 }
+  expect sheet.add_number(tower, "7") == Pixel { x: 100, y: 77 }
   expect (crossed.add_number(tower, "7").x - 100).abs() > digit_width
+}
+
+// The spots straight above and below a tower that are free for lettering of this size.
+fn Sheet.ends(self, at: Pixel, half_wide: Int, half_high: Int) -> List<Area> {
+  @spots_beside(at, half_wide, half_high, 0).filter(area => area.center.x == at.x)
 }
 
 // Tries all the lettering that a neighbor could have, wherever it stands on the grid.
 test "a tower's neighbors can't take the spots above and below it, nor its own name both" {
   (square, middle) = (26, Pixel { x: 300, y: 300 })
   alone = Sheet.new(600, [middle])
-  spots = alone.spots_beside(middle, digit_width, digit_half_height, 0)
-  ends = spots.filter(area => area.center.x == middle.x)
-  expect ends.size == 2
+  (for_name, for_number) = (alone.ends(middle, 28, 9), alone.ends(middle, 9, 6))
+  expect for_name.size == 2 and for_number.size == 2
 
-  (half_wide, half_high) = each((16, 7), (20, 7), (24, 7), (4, 6), (7, 6))
-  for own in alone.spots_beside(middle, half_wide, half_high, 0) + alone.taken {
-    expect ends.any(end => end.gap(own) >= number_margin)
+  (half_wide, half_high) = each((22, 9), (28, 9), (5, 6), (9, 6))
+  for own in alone.spots_beside(middle, half_wide, half_high, 0) {
+    expect for_number.any(end => end.gap(own) >= spacing)
   }
 
   for across in -5..=5 {
     for down in -5..=5 {
       if across * across + down * down < 3 * 3 { continue }
       neighbor = Pixel { x: middle.x + across * square, y: middle.y + down * square }
-      sheet = Sheet.new(600, [middle, neighbor])
-      for other in sheet.spots_beside(neighbor, half_wide, half_high, 0) + sheet.taken {
-        expect ends.all(end => end.gap(other) >= number_margin)
-      }
+      var sheet = Sheet.new(600, [middle, neighbor])
+      sheet.taken = sheet.spots_beside(neighbor, half_wide, half_high, 0)
+      expect sheet.ends(middle, 28, 9) == for_name and sheet.ends(middle, 9, 6) == for_number
     }
   }
+}
+
+test "the frame leaves those spots free, even in a corner of the grid" {
+  corner = Pixel { x: each(40, 508), y: each(40, 508) }
+  sheet = Sheet.new(548, [corner])
+  expect sheet.ends(corner, 28, 9).size == 2 and sheet.ends(corner, 9, 6).size == 2
 }
