@@ -463,3 +463,28 @@ test "in a tangle of any size, there's room at every town for the widest name" {
     expect inks[..i].all(other => ink.is_clear_of(other))
   }
 }
+
+// Each selector in a page's style sheets, with what it sets.
+fn style_rules(svg: Str) -> List<(Text, Text)> {
+  tokens = html.tokens(svg)
+  var rules = List<(Text, Text)>()
+  for i, token in tokens {
+    if token is :start(tag) and tag.name == "style" and tokens[i + 1] is :text(sheet) {
+      for rule in sheet.trim().trim_suffix("}").split('}') {
+        (selectors, some(body)) = rule.cut('\{') else panic("a rule has no body")
+        for selector in selectors.split(',') { rules.push((selector.trim(), body.trim())) }
+      }
+    }
+  }
+
+  rules
+}
+
+test "a pasted page leaves the book's captions, titles and other drawings alone" {
+  for svg in graded_pages(1415, 6, :hard) {
+    selectors = style_rules(svg).map(((selector, _)) => selector)
+    for theirs in [".caption", ".title", ".name", ".number", ".footer", "text"] {
+      expect not selectors.has(theirs)
+    }
+  }
+}
