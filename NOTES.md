@@ -25,6 +25,8 @@
     its number always gave. Without `--label`, the option leaves no trace on any page or hint.
 11. In Liberation Serif and in DejaVu Serif, every name on either page is at least 2 pixels inside its
     frame's line, and touches no other name, no number and no tower's disc.
+12. A page that's pasted into an HTML book changes nothing outside itself. Several pages in one book,
+    graded or not, each look as they do alone.
 
 ## Other rules
 ### Puzzles

@@ -32,6 +32,9 @@ option or two outputs that would go to one place, and 1 if an output can't be wr
 
 ## In a book
 
+A puzzle or a key can be pasted straight into HTML, as many as you like. Its styles apply only inside
+it. It has no ids, and its classes all begin with `uncross`, so leave those names to it.
+
 The viewer chooses the font. In Liberation Serif and DejaVu Serif, every name is at least 2 pixels
 inside its frame, and clear of towers, numbers and other names. Each name has room to reach 5.5 pixels
 a letter to either side of its center, up to 28 pixels. In a wider font, names may still touch. The
@@ -135,6 +138,8 @@ options and passing them on, naming the towns, drawing the pages and wording the
 - That every name and number is inside its frame, nearest its own tower, and clear of towers, names and
   numbers, on pages and on crowded maps. That a tower has room for both, wherever its neighbors put
   theirs. The tests don't render them, but use the largest sizes that were measured in DejaVu.
+- That a page keeps its styles to itself. Tests read its selectors, classes and elements, but don't
+  open it in a browser.
 - That no fewer labels would do for an ungraded puzzle. That the network is in one piece, every town
   has two flights, the map has its inland towers, and the tangle has its crossings. The maker retries
   for the last two, but no proof says so.

@@ -31,7 +31,7 @@ pub fn tangle(names: [Text], routes: [Route]) -> Html {
 
   lines = route_lines(spots, routes)
   """
-    <rect class="panel" width="{panel_size}" height="{panel_size}" rx="10"/>
+    <rect class="uncross-panel" width="{panel_size}" height="{panel_size}" rx="10"/>
     {lines}{towns}
     """
 }
@@ -45,7 +45,9 @@ pub fn unsolved_map(names: [Text], points: [Point], labels: [Label], is_numbered
     if labels.first_where(label => label.tower == tower) is some(label) {
       parts.push(named_tower(edit sheet, at, names[label.town], "given"))
     } else {
-      parts.push("{struts(at)}<circle class='blank' cx='{at.x}' cy='{at.y}' r='{disc_radius}'/>\n")
+      parts.push(
+        "{struts(at)}<circle class='uncross-blank' cx='{at.x}' cy='{at.y}' r='{disc_radius}'/>\n"
+      )
     }
   }
 
@@ -83,7 +85,7 @@ fn tower_numbers(edit sheet: Sheet, points: [Point]) -> List<Html> {
   for tower, point in points {
     number = "{tower_number(tower)}"
     at = sheet.add_number(pixel_of(point), number)
-    parts.push("<text class='number' x='{at.x}' y='{at.y}' dy='4.5'>{number}</text>\n")
+    parts.push("<text class='uncross-number' x='{at.x}' y='{at.y}' dy='4.5'>{number}</text>\n")
   }
 
   parts
@@ -130,8 +132,8 @@ fn grid() -> Html {
   }
 
   """
-    <rect class="panel land" width="{panel_size}" height="{panel_size}" rx="10"/>
-    <g class="grid">{lines}</g>
+    <rect class="uncross-panel uncross-land" width="{panel_size}" height="{panel_size}" rx="10"/>
+    <g class="uncross-grid">{lines}</g>
 
     """
 }
@@ -142,22 +144,22 @@ fn route_lines(spots: [Pixel], routes: [Route]) -> List<Html> {
 }
 
 fn route_line(from: Pixel, to: Pixel) -> Html {
-  "<line class='route' x1='{from.x}' y1='{from.y}' x2='{to.x}' y2='{to.y}'/>\n"
+  "<line class='uncross-route' x1='{from.x}' y1='{from.y}' x2='{to.x}' y2='{to.y}'/>\n"
 }
 
 // A tower's four legs, as they look from above.
 fn struts(at: Pixel) -> Html {
-  "<path class='struts' d='M{at.x - 11} {at.y - 11}l22 22m0 -22l-22 22'/>\n"
+  "<path class='uncross-struts' d='M{at.x - 11} {at.y - 11}l22 22m0 -22l-22 22'/>\n"
 }
 
 fn town_disc(at: Pixel, name: Str, kind: Str) -> Html {
   """
-    <circle class="{kind}" cx="{at.x}" cy="{at.y}" r="{disc_radius}"/>
-    <text class="initial on-{kind}" x="{at.x}" y="{at.y}" dy="5.5">{name[..1]}</text>
+    <circle class="uncross-{kind}" cx="{at.x}" cy="{at.y}" r="{disc_radius}"/>
+    <text class="uncross-initial uncross-on-{kind}" x="{at.x}" y="{at.y}" dy="5.5">{name[..1]}</text>
 
     """
 }
 
 fn name_text(center: Pixel, name: Str) -> Html {
-  "<text class='name' x='{center.x}' y='{center.y}' dy='5'>{name}</text>\n"
+  "<text class='uncross-name' x='{center.x}' y='{center.y}' dy='5'>{name}</text>\n"
 }

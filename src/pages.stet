@@ -6,6 +6,9 @@ import ./puzzle { Puzzle }
 import ./solver { Solved }
 import ./steps { Grade }
 
+// Pasted into HTML, a page shares its style sheets, classes and ids with the whole book. So each
+// rule begins at the page's root, each class has a prefix, and nothing has an id. The sheet also
+// resets what its text would inherit from the book, since a name has room only for its own type.
 const style: Html = embed "style.svg"
 const airship: Html = embed "airship.svg"
 
@@ -78,21 +81,21 @@ fn page(shown: Puzzle, seed: u64, grade: Grade?, added: Size?, content: Content)
   (left, right) = (gutter, 2 * gutter + panel_size)
   tangle = drawing.tangle(town_names(shown, seed, grade), shown.routes)
   document: Html = """
-    <svg xmlns="http://www.w3.org/2000/svg" width="{width}" height="{height}" viewBox="0 0 {width} {height}">
+    <svg xmlns="http://www.w3.org/2000/svg" class="uncross" width="{width}" height="{height}" viewBox="0 0 {width} {height}">
     <title>{content.title}, No. {seed}</title>
     {style}
-    <rect class="paper" width="{width}" height="{height}"/>
-    <text class="title" x="{left}" y="58">{content.title}</text>
-    <text class="rules" x="{left}" y="88">{content.first_line}</text>
-    <text class="rules" x="{left}" y="111">{content.second_line}</text>
+    <rect class="uncross-paper" width="{width}" height="{height}"/>
+    <text class="uncross-title" x="{left}" y="58">{content.title}</text>
+    <text class="uncross-rules" x="{left}" y="88">{content.first_line}</text>
+    <text class="uncross-rules" x="{left}" y="111">{content.second_line}</text>
     <g transform="translate({width - gutter - 222} 18)">{airship}</g>
-    <text class="caption" x="{left + panel_size / 2}" y="{panel_top - 12}">THE FLIGHTS</text>
-    <text class="caption" x="{right + panel_size / 2}" y="{panel_top - 12}">{content.map_caption}</text>
-    <g id="tangle" transform="translate({left} {panel_top})">
+    <text class="uncross-caption" x="{left + panel_size / 2}" y="{panel_top - 12}">THE FLIGHTS</text>
+    <text class="uncross-caption" x="{right + panel_size / 2}" y="{panel_top - 12}">{content.map_caption}</text>
+    <g class="uncross-tangle" transform="translate({left} {panel_top})">
     {tangle}</g>
-    <g id="map" transform="translate({right} {panel_top})">
+    <g class="uncross-map" transform="translate({right} {panel_top})">
     {content.map}</g>
-    <text class="footer" x="{width / 2}" y="{height - 19}">{foot(shown, seed, grade, added)}</text>
+    <text class="uncross-footer" x="{width / 2}" y="{height - 19}">{foot(shown, seed, grade, added)}</text>
     </svg>
 
     """

@@ -21,13 +21,16 @@ fn number(tag: html.Tag, attribute: Str) -> Int {
   tag.get(attribute)?.to_int() else panic("{attribute} isn't a whole number")
 }
 
-fn read_panel(svg: Str, id: Str) -> Panel {
+// An element's classes, without the prefix that they all have.
+fn kind_of(tag: html.Tag) -> Text? { tag.get("class")?.replace("uncross-", "") }
+
+fn read_panel(svg: Str, which: Str) -> Panel {
   tokens = html.tokens(svg)
   var panel = Panel {}, open_groups = 0
   for i, token in tokens {
     if open_groups > 0 and token is :end(name) and name == "g" { open_groups -= 1 }
     :start(tag) = token else continue
-    if open_groups == 0 and tag.get("id") != id { continue }
+    if open_groups == 0 and kind_of(tag) != which { continue }
     if tag.name == "g" { open_groups += 1 }
     panel.shapes.push(tag)
     if tag.name == "circle" { panel.discs.push(position(tag, "cx", "cy")) }
@@ -35,7 +38,7 @@ fn read_panel(svg: Str, id: Str) -> Panel {
       panel.lines.push((position(tag, "x1", "y1"), position(tag, "x2", "y2")))
     }
 
-    if tag.name == "text" and tag.get("class") is some(kind) and tokens[i + 1] is :text(words) {
+    if tag.name == "text" and kind_of(tag) is some(kind) and tokens[i + 1] is :text(words) {
       if kind.starts_with("initial") { panel.initials.push((words, position(tag, "x", "y"))) }
       if kind == "name" { panel.names.push(words) }
       if kind == "number" { panel.numbers.push((words, position(tag, "x", "y"))) }
@@ -68,14 +71,29 @@ fn Panel.labels(self) -> List<(Int, Int)> {
 
 fn Panel.all_of(self, name: Str) -> List<html.Tag> { @shapes.filter(tag => tag.name == name) }
 
+// Each selector in a page's style sheets, with what it sets.
+fn style_rules(svg: Str) -> List<(Text, Text)> {
+  tokens = html.tokens(svg)
+  var rules = List<(Text, Text)>()
+  for i, token in tokens {
+    if token is :start(tag) and tag.name == "style" and tokens[i + 1] is :text(sheet) {
+      for rule in sheet.trim().trim_suffix("}").split('}') {
+        (selectors, some(body)) = rule.cut('\{') else panic("a rule has no body")
+        for selector in selectors.split(',') { rules.push((selector.trim(), body.trim())) }
+      }
+    }
+  }
+
+  rules
+}
+
 // What the page's style sheet sets for a shape, by the last rule that names one of its classes.
 fn style_of(svg: Str, tag: html.Tag, property: Str) -> Text? {
-  classes = (tag.get("class") else "").words().map(class => ".{class}")
+  classes = (tag.get("class") else "").words().map(class => ".uncross .{class}")
   var found: Text? = none
-  for rule in svg.cut_text("</style>").0.lines() {
-    (selectors, some(body)) = rule.cut('\{') else continue
-    if not selectors.split(',').any(selector => classes.has(selector.trim())) { continue }
-    for setting in body.trim_suffix("}").split(';') {
+  for (selector, body) in style_rules(svg) {
+    if not classes.has(selector) { continue }
+    for setting in body.split(';') {
       if setting.trim().strip_prefix("{property}: ") is some(value) { found = value }
     }
   }
@@ -118,7 +136,7 @@ fn leg_ends(struts: html.Tag) -> List<(Int, Int)> {
 // The farthest that any tower's ink gets from its center.
 fn Panel.tower_reach(self, svg: Str) -> F64 {
   var reach = 0.0
-  legs = @shapes.filter(tag => tag.get("class") == "struts")
+  legs = @shapes.filter(tag => kind_of(tag) == "struts")
   for i, disc in @all_of("circle") {
     reach = max(reach, F64(number(disc, "r")) + half_stroke(svg, disc))
     for end in leg_ends(legs[i]) {
@@ -219,7 +237,7 @@ test "the filled towers on both pages are just those that were given" {
 
 // Where each of `names` is written.
 fn Panel.name_spots(self) -> List<(Int, Int)> {
-  @all_of("text").filter(tag => tag.get("class") == "name").map(text => position(text, "x", "y"))
+  @all_of("text").filter(tag => kind_of(tag) == "name").map(text => position(text, "x", "y"))
 }
 
 fn Panel.name_at(self, name: Str) -> (Int, Int) {
@@ -390,7 +408,7 @@ test "both graded maps number the towers in reading order, each number by its to
     map = read_panel(svg, "map")
     in_order = map.discs.sorted_by(((x, y)) => (y, x))
     var drawn = map.discs.map(at => model.tower_ink(at))
-    for i, text in map.all_of("text").filter(tag => tag.get("class") == "name") {
+    for i, text in map.all_of("text").filter(tag => kind_of(tag) == "name") {
       drawn.push(model.name_ink(map.names[i], position(text, "x", "y")))
     }
 
@@ -419,7 +437,7 @@ test "a graded puzzle as it's drawn has one answer, and its map shows no more th
 
 // Each filled tower's town and position, in order of town.
 fn Panel.given(self) -> List<(Int, (Int, Int))> {
-  filled = @all_of("circle").filter(disc => disc.get("class") == "given")
+  filled = @all_of("circle").filter(disc => kind_of(disc) == "given")
   filled.map(disc => position(disc, "cx", "cy")).map(at => (@town_at(at), at)).sorted()
 }
 
@@ -447,7 +465,8 @@ test "both pages gain an added town at the key's tower, and its initial at the f
       expect map.numbers.map(((digits, _)) => digits) == before.numbers.map(((digits, _)) => digits)
       expect read_panel(svg, "tangle") == read_panel(plain[i], "tangle")
 
-      foot = plain[i].cut_text("class=\"footer\"").1?.cut('<').0 else panic("a page has no foot")
+      foot =
+        plain[i].cut_text("class=\"uncross-footer\"").1?.cut('<').0 else panic("a page has no foot")
       expect svg.contains("{foot} · {letter} labeled</text>")
     }
   }
@@ -455,29 +474,13 @@ test "both pages gain an added town at the key's tower, and its initial at the f
 
 test "in a tangle of any size, there's room at every town for the widest name" {
   ring = drawing.tangle(List.filled(each(4..=10), "Cobalt"), []).text()
-  panel = read_panel("<g id='tangle'>{ring}</g>", "tangle")
+  panel = read_panel("<g class='uncross-tangle'>{ring}</g>", "tangle")
   inks = panel.name_spots().map(at => model.name_ink("Cobalt", at))
   expect inks.size == panel.discs.size >= 4
   for i, ink in inks {
     expect ink.is_in_frame(panel_size) and panel.discs.all(disc => ink.is_clear_of_disc(disc))
     expect inks[..i].all(other => ink.is_clear_of(other))
   }
-}
-
-// Each selector in a page's style sheets, with what it sets.
-fn style_rules(svg: Str) -> List<(Text, Text)> {
-  tokens = html.tokens(svg)
-  var rules = List<(Text, Text)>()
-  for i, token in tokens {
-    if token is :start(tag) and tag.name == "style" and tokens[i + 1] is :text(sheet) {
-      for rule in sheet.trim().trim_suffix("}").split('}') {
-        (selectors, some(body)) = rule.cut('\{') else panic("a rule has no body")
-        for selector in selectors.split(',') { rules.push((selector.trim(), body.trim())) }
-      }
-    }
-  }
-
-  rules
 }
 
 test "a pasted page leaves the book's captions, titles and other drawings alone" {

@@ -99,7 +99,7 @@ test "ungraded pages keep their look, byte for byte" {
     }
   }
 
-  expect codec.hex(sha256.sha256(drawn)[..8]) == "c8b038ec4682dca7"
+  expect codec.hex(sha256.sha256(drawn)[..8]) == "fd9cb09615c5914b"
 }
 
 test "so do graded pages" {
@@ -113,5 +113,5 @@ test "so do graded pages" {
     }
   }
 
-  expect codec.hex(sha256.sha256(drawn)[..8]) == "be5a48529b67b382"
+  expect codec.hex(sha256.sha256(drawn)[..8]) == "d2238adad2034fb6"
 }
