@@ -385,6 +385,23 @@ test "a label that would make a graded puzzle easier is refused, and nothing is 
   })
 }
 
+const label_refusal = CommandResult {
+  exit_code: 2,
+  stderr: "airships: --label would make this puzzle easier than its grade: try another town, or another number, which may rename the towns (see --help)\n",
+}
+
+test "a refused label warns that another number may rename the towns" with scenarios {
+  with_tool(() => {
+    options = each(
+      "--towns 6 --seed 8 --grade hard --label A --out p.svg --key k.svg",
+      "--towns 6 --seed 1 --grade hard --label c --hints",
+    )
+
+    expect run_command(options) == label_refusal
+    expect read_file("p.svg") is none and read_file("k.svg") is none
+  })
+}
+
 // Two in three of these puzzles can't take the label.
 test "with no number, one is found that keeps its grade with the chosen town" with scenarios {
   with_tool(() => {
