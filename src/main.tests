@@ -402,6 +402,22 @@ test "a refused label warns that another number may rename the towns" with scena
   })
 }
 
+test "any label either keeps the towns' names and the grade, or gets that warning" with scenarios {
+  set_time_limit(120s)
+  with_tool(() => {
+    (seed, level) = (u64(each(0..3)), each(Level.all))
+    for name in names.for_seed(seed, level.grade)[..6] {
+      ran = run_command("-n 6 -s {seed} -g {level.name} --label {name[..1]}")
+      if ran.exit_code == 0 {
+        // It's named in the tangle, and again on the map.
+        expect ran.stdout.count(">{name}<") == 2 and ran.stdout.contains("flights · {level.name}")
+      } else {
+        expect ran == label_refusal
+      }
+    }
+  })
+}
+
 // Two in three of these puzzles can't take the label.
 test "with no number, one is found that keeps its grade with the chosen town" with scenarios {
   with_tool(() => {
