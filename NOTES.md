@@ -1,11 +1,7 @@
 # Notes
 
 ## Open questions about the spec
-- **What should `--label` do where it would make a graded puzzle easier?** It's refused, since the
-  page would break rule 8, and printing the easier grade would lead back to another puzzle, against
-  rule 7. That's common. Of the unlabeled towns in 200 puzzles of each kind, it refuses none if easy;
-  43%, 14% and 4% if medium, with six, eight and ten towns; and 100%, 49% and 34% if hard. The
-  alternative is to let the foot's grade mean the grade before the label was added.
+None.
 
 ## Rules that must always hold
 1. Every tower gets exactly one town, and every town exactly one tower.
@@ -55,7 +51,8 @@
 - The foot ends with the initial, as a capital, after any grade: `· easy · B labeled`. If the town was
   labeled already, nothing changes, not even the foot.
 - A label that would change a graded puzzle's grade is refused, like any value that can't be used: the
-  exit code is 2, the message names `--label`, and nothing is written. With no `--seed`, another
+  exit code is 2, and nothing is written. So the foot's grade is always that of the page. The message
+  names `--label`, and warns that another number may rename the towns. With no `--seed`, another
   random number is tried instead, until one suits.
 
 ### Steps and grades

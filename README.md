@@ -73,8 +73,9 @@ caption's name from the finished page.
 
 A graded puzzle always has the grade that's printed on it. So a label that would make a medium or hard
 puzzle easier is refused, with exit code 2. Choose another town or number, or leave out `--seed` and
-the program finds a number that suits. A hard puzzle of six towns has no room for another label, so
-there it takes a number that labels that town already.
+the program finds a number that suits. Another number may rename the towns, so check the caption
+again. A hard puzzle of six towns has no room for another label, so there it takes a number that labels
+that town already.
 
 ## How sure it is
 

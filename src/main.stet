@@ -80,7 +80,7 @@ fn make_edition(options: Options) -> Edition {
     if options.seed is not none {
       fail cli.invalid(
         "airships",
-        "--label would make this puzzle easier than its grade: try another town or number",
+        "--label would make this puzzle easier than its grade: try another town, or another number, which may rename the towns",
       )
     }
   }
