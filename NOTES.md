@@ -9,8 +9,10 @@ None.
 3. There's no second answer. Any other way to name the towers breaks a label or crosses two routes.
 4. Whether two routes cross is decided exactly, from the whole-number positions that are drawn.
 5. No route that I could draw passes confusingly close to a third tower.
-6. The puzzle page shows every route and label, and gives away nothing more of the answer. The one
-   exception is four towns, which are kept as a worked example.
+6. The puzzle page shows every route and label, and gives away nothing more of the answer. There are
+   two exceptions, so a book should use six towns or more. Four towns are kept as a worked example.
+   Five give a little away, and can't change because they're in print: guessing from the labels and
+   the map's shape alone solved 27% of 2,000, where chance solves 17%.
 7. A number, a count of towns and a grade, or none, give the same puzzle, with the same names, in
    every later version. A key made today fits a page that's already printed.
 8. A graded puzzle has one answer and exactly its printed grade, so its steps finish it without the

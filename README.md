@@ -5,8 +5,10 @@ mooring towers. The reader names the towers so that every flight can be drawn st
 cross. A few towers are labeled already, which leaves just the key's answer. The key draws the clean
 network beside the tangle.
 
-Four towns are a worked example, and are never graded. They're the one exception to the rule that a
-page gives nothing away, as their labels alone tell the answer.
+Use six towns or more for a book, since smaller puzzles are the exceptions to the rule that a page
+gives nothing away. Four towns are a worked example, and their labels alone tell the answer. Five give
+a little away: guessing from the labels and the map's shape alone, without the flights, solved 27% of
+2,000 puzzles, where chance solves 17%. Neither size is ever graded.
 
 ## Running it
 
@@ -98,7 +100,8 @@ options and passing them on, naming the towns, drawing the pages and wording the
   width from the center of any third tower. That's the width of its disc: room for its legs and for
   the thickness of a line is only tested.
 - The code that draws the puzzle page isn't given the answer, and never runs the search. That
-  doesn't stop a reader from guessing: with four towns, the labels alone tell the answer.
+  doesn't stop a reader from guessing: with four towns, the labels alone tell the answer, and with
+  five a guess beats chance.
 - Every hint places a town where the key has it, and together they place all that aren't labeled.
 - Each step covers every choice of its town or tower: it places one, and rules out the others. A choice
   is ruled out only by forced steps that leave some town or tower with no choice.
