@@ -445,3 +445,69 @@ test "an ungraded puzzle's hints give the grade that it has with the chosen town
       """)
   })
 }
+
+test "puzzles whose names had to move keep their hints" with scenarios {
+  with_tool(() => {
+    expect run_command("--towns 6 --seed 3763 --hints --out p.svg --key k.svg") == printing("""
+      No. 3763 · 6 towns · 9 flights
+      Grade: hard
+      A at 1? Then E at 3, no tower for D.
+      A at 2? Then D at 6, no tower for E.
+      A at 6? Then E at 2, no tower for D.
+      So A at 3.
+      E at 2? Then no town for 1.
+      So E at 1.
+      D at 2: its only tower.
+      F at 6: its only tower.
+      """)
+
+    expect run_command("--towns 6 --seed 1415 --grade hard --hints --out p.svg --key k.svg")
+      == printing("""
+        No. 1415 · 6 towns · 10 flights · hard
+        Grade: hard
+        A at 2? Then no tower for B.
+        A at 4? Then B at 2, no town for 5.
+        A at 6? Then C at 5, no tower for B.
+        So A at 5.
+        C at 6: its only tower.
+        B at 4? Then no tower for E.
+        So B at 2.
+        E at 4: its only tower.
+        """)
+
+    expect run_command("--towns 4 --seed 58 --hints --out p.svg --key k.svg") == printing("""
+      No. 58 · 4 towns · 5 flights
+      Grade: medium
+      B at 1? Then no tower for D.
+      So B at 2.
+      D at 1: its only tower.
+      """)
+  })
+}
+
+test "both pages are saved where the names are crowded" with scenarios {
+  with_tool(() => {
+    options = each("--seed 2211", "--towns 10 --seed 78 --grade hard")
+    expect run_command("{options} --out p.svg --key k.svg") == CommandResult {}
+    expect read_file("p.svg") is not none and read_file("k.svg") is not none
+  })
+}
+
+test "a hard puzzle of six towns takes a label that it has already" with scenarios {
+  with_tool(() => {
+    expect run_command("--towns 6 --seed 10 --grade hard --label A --hints") == printing("""
+      No. 10 · 6 towns · 9 flights · hard
+      Grade: hard
+      B at 2? Then no town for 1.
+      B at 4? Then C at 1, no tower for E.
+      B at 5? Then no tower for C.
+      So B at 1.
+      C at 2? Then E at 4, no tower for F.
+      C at 5? Then no town for 2.
+      So C at 4.
+      E at 5? Then no tower for F.
+      So E at 2.
+      F at 5: its only tower.
+      """)
+  })
+}
