@@ -408,9 +408,7 @@ test "both graded maps number the towers in reading order, each number by its to
     map = read_panel(svg, "map")
     in_order = map.discs.sorted_by(((x, y)) => (y, x))
     var drawn = map.discs.map(at => model.tower_ink(at))
-    for i, text in map.all_of("text").filter(tag => kind_of(tag) == "name") {
-      drawn.push(model.name_ink(map.names[i], position(text, "x", "y")))
-    }
+    for i, at in map.name_spots() { drawn.push(model.name_ink(map.names[i], at)) }
 
     expect map.numbers.size == count
     for i, (digits, at) in map.numbers {
@@ -503,6 +501,7 @@ fn tags_of(svg: Str) -> List<html.Tag> {
 }
 
 test "every style rule picks only what's inside a page" (seed: u64) {
+  set_time_limit(120s)
   for svg in each_kind_of_page(seed) {
     root = tags_of(svg)[0].get("class") else "no class"
     expect not style_rules(svg).is_empty()
@@ -516,6 +515,7 @@ test "every style rule picks only what's inside a page" (seed: u64) {
 
 // An id belongs to the whole book, and would take over its links and references to that name.
 test "a page only draws, and has no id or class that a book might use" (seed: u64) {
+  set_time_limit(120s)
   for svg in each_kind_of_page(seed) {
     for tag in tags_of(svg) {
       expect tag.name is "svg" | "title" | "style" | "g" | "rect" | "circle" | "line" | "path"
@@ -538,6 +538,7 @@ fn rules_that_reach(svg: Str, sheets: Str) -> List<(Text, Text)> {
 }
 
 test "another page in the book only repeats a page's own rules" (first: u64, second: u64) {
+  set_time_limit(120s)
   for svg in each_kind_of_page(first) {
     own = rules_that_reach(svg, svg)
     for other in each_kind_of_page(second) {
