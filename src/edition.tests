@@ -1,12 +1,17 @@
 import ./model_steps
-import ./puzzle { Label, Puzzle }
+
+// For any test that needs an edition, and whose chosen town isn't refused.
+pub fn of(seed: u64, count: TownCount, level: Level? = none, chosen: Size? = none) -> Edition {
+  make(seed, count, level, chosen) else panic("the chosen town would change the grade")
+}
 
 fn check_town(seed: u64, count: TownCount, level: Level?, town: Size) {
   made = numbered(seed, count, level)
   label = Label { town, tower: made.answer[town] }
   found = make(seed, count, level, town)
   if made.puzzle.labels.has(label) {
-    expect found == Edition { seed, solved: made, added: none }
+    question = Question { puzzle: made.puzzle, seed, level, added: none }
+    expect found == Edition { question, solved: made }
     return
   }
 
@@ -15,7 +20,8 @@ fn check_town(seed: u64, count: TownCount, level: Level?, town: Size) {
     expect found is none
   } else {
     solved = Solved.of(wanted) else panic("the answer is still the only one")
-    expect found == Edition { seed, solved, added: town }
+    question = Question { puzzle: wanted, seed, level, added: town }
+    expect found == Edition { question, solved }
   }
 }
 

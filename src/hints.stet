@@ -1,19 +1,14 @@
 // Writes out a puzzle's working, for a reader who's stuck.
 import ./board { Failure }
+import ./edition { Edition }
 import ./names { initial }
-import ./pages
 import ./puzzle { Label }
-import ./solver { Solved }
-import ./steps { Grade, Step }
+import ./steps { Step }
 import ./towers { tower_number }
 
-// `grade` and `added` are those on the puzzle's page, if it has them.
-pub fn text(solved: Solved, seed: u64, grade: Grade? = none, added: Size? = none) -> Text {
-  proved require pages.is_true_of(solved.puzzle, grade, added)
-
-  foot = pages.foot(solved.puzzle, seed, grade, added)
-  var lines = "{foot}\nGrade: {steps.grade(solved.puzzle).words}\n"
-  for hint in steps.working(solved) {
+pub fn text(printed: Edition) -> Text {
+  var lines = "{printed.question.foot()}\nGrade: {steps.grade(printed.solved.puzzle).words}\n"
+  for hint in steps.working(printed.solved) {
     lines.add(match hint {
       :step(step) => step_lines(step)
       :from_key(label) => "The key has {placing(label)}.\n"

@@ -50,24 +50,18 @@ fn main() -> u8 {
 
 fn run(options: Options) {
   refuse_shared_file(options)
-  Edition { seed, solved, added } = make_edition(options)
-  grade = options.grade?.grade
+  made = make_edition(options)
   if options.out is not none or not options.hints {
-    io.save_or_print(
-      options.out?.path(),
-      add => add(pages.puzzle_page(solved.puzzle, seed, grade, added)),
-    )
+    io.save_or_print(options.out?.path(), add => add(pages.puzzle_page(made.question)))
   }
 
   if options.key is some(file) {
     // A link that led nowhere before may lead to the puzzle now.
     refuse_shared_file(options)
-    io.save_or_print(file.path(), add => add(pages.key_page(solved, seed, grade, added)))
+    io.save_or_print(file.path(), add => add(pages.key_page(made)))
   }
 
-  if options.hints {
-    io.with_stdout(add => add(hints.text(solved, seed, grade, added)))
-  }
+  if options.hints { io.with_stdout(add => add(hints.text(made))) }
 }
 
 fn make_edition(options: Options) -> Edition {

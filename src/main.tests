@@ -1,12 +1,11 @@
 // These tests run the real main on a simulated machine.
 import server/scenarios { CommandResult, read_file, run_command, write_file }
-import ./maker
 import ./model_steps
 
 fn with_tool(scene: fn()) { scenarios.run(main, autostart: false, scene) }
 
 fn puzzle_svg(seed: u64, count: TownCount) -> Text {
-  pages.puzzle_page(maker.make(seed, count).puzzle, seed)
+  pages.puzzle_page(edition.of(seed, count).question)
 }
 
 test "the puzzle is printed, or saved if a file is named" with scenarios {
@@ -44,7 +43,7 @@ test "a file that can't be saved is reported" with scenarios {
 test "the key is saved for the same puzzle" with scenarios {
   with_tool(() => {
     expect run_command("-s 3 --key k.svg") == CommandResult { stdout: puzzle_svg(3, 8) }
-    expect read_file("k.svg") == pages.key_page(maker.make(3, 8), 3)
+    expect read_file("k.svg") == pages.key_page(edition.of(3, 8))
   })
 }
 
@@ -65,7 +64,7 @@ test "files that are already there are replaced" with scenarios {
 
     expect run_command("-s 3 -n 5 -o p.svg -k k.svg") == CommandResult {}
     expect read_file("p.svg") == puzzle_svg(3, 5)
-    expect read_file("k.svg") == pages.key_page(maker.make(3, 5), 3)
+    expect read_file("k.svg") == pages.key_page(edition.of(3, 5))
   })
 }
 
@@ -91,7 +90,7 @@ test "with no number, each run makes another puzzle, and its key is for that one
       printed = run_command("-n 5 -k k.svg").stdout
       seed = printed.cut_text("No. ").1?.cut('<').0.to_u64() else panic("the page has no number")
       expect printed == puzzle_svg(seed, 5)
-      expect read_file("k.svg") == pages.key_page(maker.make(seed, 5), seed)
+      expect read_file("k.svg") == pages.key_page(edition.of(seed, 5))
       seeds.add(seed)
     }
 
@@ -189,7 +188,7 @@ test "with hints, the puzzle and its key are still saved" with scenarios {
       """)
 
     expect read_file("p.svg") == puzzle_svg(1, 10)
-    expect read_file("k.svg") == pages.key_page(maker.make(1, 10), 1)
+    expect read_file("k.svg") == pages.key_page(edition.of(1, 10))
   })
 }
 
@@ -197,8 +196,8 @@ test "hints for a random puzzle have its number, and its key can be saved alone"
   with_tool(() => {
     printed = run_command("-n 6 --hints -k k.svg").stdout
     seed = printed.words().get(1)?.to_u64() else panic("the hints have no number")
-    expect printed == hints.text(maker.make(seed, 6), seed)
-    expect read_file("k.svg") == pages.key_page(maker.make(seed, 6), seed)
+    expect printed == hints.text(edition.of(seed, 6))
+    expect read_file("k.svg") == pages.key_page(edition.of(seed, 6))
   })
 }
 
@@ -213,9 +212,9 @@ test "a graded puzzle and its key are saved" with scenarios {
   with_tool(() => {
     expect run_command("--towns 10 --seed 7 --grade easy --out p.svg --key k.svg")
       == CommandResult {}
-    solved = graded.make(7, 10, :easy)
-    expect read_file("p.svg") == pages.puzzle_page(solved.puzzle, 7, :easy)
-    expect read_file("k.svg") == pages.key_page(solved, 7, :easy)
+    made = edition.of(7, 10, :easy)
+    expect read_file("p.svg") == pages.puzzle_page(made.question)
+    expect read_file("k.svg") == pages.key_page(made)
   })
 }
 
@@ -295,9 +294,9 @@ test "a chosen town comes after the grade, and is on both saved pages" with scen
       G at 1: its only tower.
       """)
 
-    solved = graded.make(7, 10, :easy).with_label(1)
-    expect read_file("p.svg") == pages.puzzle_page(solved.puzzle, 7, :easy, added: 1)
-    expect read_file("k.svg") == pages.key_page(solved, 7, :easy, added: 1)
+    made = edition.of(7, 10, :easy, chosen: 1)
+    expect read_file("p.svg") == pages.puzzle_page(made.question)
+    expect read_file("k.svg") == pages.key_page(made)
   })
 }
 
@@ -334,9 +333,9 @@ test "the last town that's chosen counts, even if it's labeled already" with sce
 test "an ungraded puzzle and its key are saved with a chosen town" with scenarios {
   with_tool(() => {
     expect run_command("--towns 5 --seed 1 --label E --out p.svg --key k.svg") == CommandResult {}
-    solved = maker.make(1, 5).with_label(4)
-    expect read_file("p.svg") == pages.puzzle_page(solved.puzzle, 1, added: 4)
-    expect read_file("k.svg") == pages.key_page(solved, 1, added: 4)
+    made = edition.of(1, 5, chosen: 4)
+    expect read_file("p.svg") == pages.puzzle_page(made.question)
+    expect read_file("k.svg") == pages.key_page(made)
   })
 }
 

@@ -1,10 +1,8 @@
 // Lays out a page of the puzzle book, as an SVG document.
 import markup
 import ./drawing { panel_size }
-import ./names
-import ./puzzle { Puzzle }
-import ./solver { Solved }
-import ./steps { Grade }
+import ./edition { Edition, Question }
+import ./solver
 
 // Pasted into HTML, a page shares its style sheets, classes and ids with the whole book. So each
 // rule begins at the page's root, each class has a prefix, and nothing has an id. The sheet also
@@ -20,69 +18,45 @@ const height = panel_top + panel_size + 48
 // What differs between one kind of page and another.
 data Content { title: Str, first_line: Str, second_line: Str, map_caption: Str, map: Html }
 
-// No page can be drawn with a grade that isn't its puzzle's, or call a town labeled that isn't.
-pub spec fn is_true_of(shown: Puzzle, grade: Grade?, added: Size?) -> Bool {
-  (grade is none or grade == steps.grade(shown))
-    and if added is some(town) {
-      any label in shown.labels { label.town == town }
-    }
-}
-
-// This isn't given the answer, so it can't give it away. `grade` is none for an ungraded puzzle,
-// and `added` is the town whose label was added to the puzzle that the number gives, if any.
-pub fn puzzle_page(shown: Puzzle, seed: u64, grade: Grade? = none, added: Size? = none) -> Text {
-  proved require is_true_of(shown, grade, added)
+// This isn't given the answer, so it can't give it away.
+pub fn puzzle_page(question: Question) -> Text {
   claim solver.answers never called  // Nor does it work the answer out.
 
-  towns = town_names(shown, seed, grade)
-  page(shown, seed, grade, added, Content {
+  page(question, Content {
     title: "Uncross the Airship Routes",
     first_line: "Write a different town’s initial in each blank tower, so that all the flights can be drawn",
     second_line: "on the map as straight lines and no two cross. There is only one way to do it.",
     map_caption: "THE MOORING TOWERS",
     map: drawing.unsolved_map(
-      towns,
-      shown.towers.points,
-      shown.labels,
-      is_numbered: grade is not none,
+      question.town_names(),
+      question.puzzle.towers.points,
+      question.puzzle.labels,
+      is_numbered: question.is_graded(),
     ),
   })
 }
 
-pub fn key_page(solved: Solved, seed: u64, grade: Grade? = none, added: Size? = none) -> Text {
-  proved require is_true_of(solved.puzzle, grade, added)
-
-  towns = town_names(solved.puzzle, seed, grade)
-  page(solved.puzzle, seed, grade, added, Content {
+pub fn key_page(printed: Edition) -> Text {
+  question = printed.question
+  page(question, Content {
     title: "Uncross the Airship Routes: The Key",
     first_line: "These are the same flights twice: as a tangle, and with each town at its own tower.",
     second_line: "The filled towers were given. Any other way to name the rest makes two routes cross.",
     map_caption: "THE ROUTES, UNCROSSED",
-    map: drawing.solved_map(towns, solved, is_numbered: grade is not none),
+    map: drawing.solved_map(
+      question.town_names(),
+      printed.solved,
+      is_numbered: question.is_graded(),
+    ),
   })
 }
 
-pub fn foot(shown: Puzzle, seed: u64, grade: Grade?, added: Size?) -> Text {
-  proved require is_true_of(shown, grade, added)
-
-  var line = "No. {seed} · {shown.size()} towns · {shown.routes.size} flights"
-  if grade is some(printed) { line.add(" · {printed.words}") }
-  if added is some(town) { line.add(" · {names.initial(town)} labeled") }
-  line
-}
-
-fn town_names(shown: Puzzle, seed: u64, grade: Grade?) -> List<Text> {
-  names.for_seed(seed, grade)[..shown.size()]
-}
-
-fn page(shown: Puzzle, seed: u64, grade: Grade?, added: Size?, content: Content) -> Text {
-  proved require is_true_of(shown, grade, added)
-
+fn page(question: Question, content: Content) -> Text {
   (left, right) = (gutter, 2 * gutter + panel_size)
-  tangle = drawing.tangle(town_names(shown, seed, grade), shown.routes)
+  tangle = drawing.tangle(question.town_names(), question.puzzle.routes)
   document: Html = """
     <svg xmlns="http://www.w3.org/2000/svg" class="uncross" width="{width}" height="{height}" viewBox="0 0 {width} {height}">
-    <title>{content.title}, No. {seed}</title>
+    <title>{content.title}, No. {question.seed}</title>
     {style}
     <rect class="uncross-paper" width="{width}" height="{height}"/>
     <text class="uncross-title" x="{left}" y="58">{content.title}</text>
@@ -95,7 +69,7 @@ fn page(shown: Puzzle, seed: u64, grade: Grade?, added: Size?, content: Content)
     {tangle}</g>
     <g class="uncross-map" transform="translate({right} {panel_top})">
     {content.map}</g>
-    <text class="uncross-footer" x="{width / 2}" y="{height - 19}">{foot(shown, seed, grade, added)}</text>
+    <text class="uncross-footer" x="{width / 2}" y="{height - 19}">{question.foot()}</text>
     </svg>
 
     """

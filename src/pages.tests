@@ -1,9 +1,8 @@
 // These tests read a page back as its reader would, from the drawn shapes alone.
 import html
-import ./edition
 import ./graded { Level }
-import ./maker
 import ./model
+import ./names
 import ./towers { TownCount }
 
 data Panel {
@@ -147,20 +146,23 @@ fn Panel.tower_reach(self, svg: Str) -> F64 {
   reach
 }
 
+// The puzzle page and the key.
+fn both_pages(made: Edition) -> List<Text> { [puzzle_page(made.question), key_page(made)] }
+
 test "the puzzle as it's drawn has one answer, which is the maker's" {
   (seed, count) = (u64(each(0..5)), each(4..=8))
-  solved = maker.make(seed, count)
-  svg = puzzle_page(solved.puzzle, seed)
+  made = edition.of(seed, count)
+  svg = puzzle_page(made.question)
   (tangle, map) = (read_panel(svg, "tangle"), read_panel(svg, "map"))
 
   expect tangle.discs.size == count and map.discs.size == count
-  expect model.every_answer(map.discs, tangle.flights(), map.labels()) == [solved.answer]
+  expect model.every_answer(map.discs, tangle.flights(), map.labels()) == [made.solved.answer]
 }
 
 test "the page shows a tangle, and a map with the labels and nothing more" {
   (seed, count) = (u64(each(0..5)), each(4..=10))
-  shown = maker.make(seed, count).puzzle
-  svg = puzzle_page(shown, seed)
+  question = edition.of(seed, count).question
+  (shown, svg) = (question.puzzle, puzzle_page(question))
   (tangle, map) = (read_panel(svg, "tangle"), read_panel(svg, "map"))
 
   expect tangle.flights() == shown.routes.map(route => (Int(route.low), Int(route.high)))
@@ -175,8 +177,8 @@ test "the page shows a tangle, and a map with the labels and nothing more" {
 
 test "the key draws the same flights uncrossed, on the same towers, beside the same tangle" {
   (seed, count) = (u64(each(0..5)), each(4..=10))
-  solved = maker.make(seed, count)
-  (question, key) = (puzzle_page(solved.puzzle, seed), key_page(solved, seed))
+  made = edition.of(seed, count)
+  (question, key) = (puzzle_page(made.question), key_page(made))
   (tangle, blank, clean) =
     (read_panel(question, "tangle"), read_panel(question, "map"), read_panel(key, "map"))
 
@@ -193,8 +195,8 @@ test "the key draws the same flights uncrossed, on the same towers, beside the s
 
 test "as they're drawn, all possible routes keep a square from a third tower, and leave paper between" {
   (seed, count) = (u64(each(0..5)), each(4..=10))
-  solved = maker.make(seed, count)
-  for svg in [puzzle_page(solved.puzzle, seed), key_page(solved, seed)] {
+  made = edition.of(seed, count)
+  for svg in both_pages(made) {
     (tangle, map) = (read_panel(svg, "tangle"), read_panel(svg, "map"))
     grid = map.grid_lines()
     square = grid[1] - grid[0]
@@ -202,7 +204,7 @@ test "as they're drawn, all possible routes keep a square from a third tower, an
 
     // The towers are just where the crossings were decided.
     expect map.discs.sorted()
-      == solved.puzzle.towers.points.map(point => (grid[point.x], grid[point.y])).sorted()
+      == made.solved.puzzle.towers.points.map(point => (grid[point.x], grid[point.y])).sorted()
     expect model.closest_pass(map.discs) > 0.9999 * F64(square)
 
     // Even at that distance, the paper between a route and a tower is twice as wide as the route.
@@ -218,10 +220,10 @@ test "as they're drawn, all possible routes keep a square from a third tower, an
 
 test "the filled towers on both pages are just those that were given" {
   (seed, count) = (u64(each(0..5)), each(4..=10))
-  solved = maker.make(seed, count)
-  question = puzzle_page(solved.puzzle, seed)
+  made = edition.of(seed, count)
+  question = puzzle_page(made.question)
   given = read_panel(question, "map").initials.map(((_, at)) => at)
-  for svg in [question, key_page(solved, seed)] {
+  for svg in [question, key_page(made)] {
     map = read_panel(svg, "map")
     for disc in map.all_of("circle") {
       at = position(disc, "cx", "cy")
@@ -261,14 +263,7 @@ fn check_names_on(svg: Str) {
 }
 
 fn check_names(seed: u64, count: Int, level: Level? = none) {
-  solved = if level is some(asked) {
-    graded.make(seed, count, asked)
-  } else {
-    maker.make(seed, count)
-  }
-
-  check_names_on(puzzle_page(solved.puzzle, seed, level?.grade))
-  check_names_on(key_page(solved, seed, level?.grade))
+  for svg in both_pages(edition.of(seed, count, level)) { check_names_on(svg) }
 }
 
 test "on both pages, each name is inside its frame, nearest its own tower and in the clear" {
@@ -283,11 +278,8 @@ test "so it is with any number, any grade and any chosen town" (
 ) {
   set_time_limit(120s)
   asked = if count < 6 { none } else { level }
-  made = edition.make(seed, count, asked, town % count)
-    else edition.make(seed, count, asked, none)
-    else panic("only a chosen town is refused")
-  check_names_on(puzzle_page(made.solved.puzzle, seed, asked?.grade, made.added))
-  check_names_on(key_page(made.solved, seed, asked?.grade, made.added))
+  made = edition.make(seed, count, asked, town % count) else edition.of(seed, count, asked)
+  for svg in both_pages(made) { check_names_on(svg) }
 }
 
 test "so it is on the pages that the owner tried" {
@@ -315,21 +307,21 @@ test "a name stays nearest its own tower, where the only room is toward another"
 // In DejaVu Serif, each of these two reaches 26 pixels to either side.
 test "Amber and Ember keep 2 pixels inside the frame's line" {
   (seed, count, name) = each((u64(3763), 6, "Amber"), (u64(2211), 8, "Ember"))
-  (x, _) = read_panel(key_page(maker.make(seed, count), seed), "map").name_at(name)
+  (x, _) = read_panel(key_page(edition.of(seed, count)), "map").name_at(name)
   expect x - 26 >= 3
 }
 
 // In DejaVu Serif, Ashby reaches 23 pixels to either side.
 test "Ember and Ashby read as two names" {
-  map = read_panel(key_page(graded.make(1415, 6, :hard), 1415, :hard), "map")
+  map = read_panel(key_page(edition.of(1415, 6, :hard)), "map")
   (ember, ashby) = (map.name_at("Ember"), map.name_at("Ashby"))
   expect (ember.0 - ashby.0).abs() > 26 + 23 or (ember.1 - ashby.1).abs() > 18
 }
 
 test "nothing on the puzzle's map tells one blank tower from another" {
   (seed, count) = (u64(each(0..5)), each(4..=10))
-  shown = maker.make(seed, count).puzzle
-  map = read_panel(puzzle_page(shown, seed), "map")
+  question = edition.of(seed, count).question
+  (shown, map) = (question.puzzle, read_panel(puzzle_page(question), "map"))
 
   // Every element is accounted for: the panel, the grid, the towers and two texts for each label.
   expect map.all_of("g").size == 2 and map.all_of("rect").size == 1
@@ -343,7 +335,7 @@ test "nothing on the puzzle's map tells one blank tower from another" {
 
 test "the tangle has the towns evenly around a ring from A on, and enough crossings" {
   (seed, count) = (u64(each(0..5)), each(4..=10))
-  tangle = read_panel(puzzle_page(maker.make(seed, count).puzzle, seed), "tangle")
+  tangle = read_panel(puzzle_page(edition.of(seed, count).question), "tangle")
   middle = number(tangle.all_of("rect")[0], "width") / 2
   radius = F64(middle - tangle.discs[0].1)
   for town, (x, y) in tangle.discs {
@@ -366,8 +358,8 @@ fn Panel.corner(self) -> (Int, Int) {
 
 test "both pages have the tangle beside the map, and say at the foot how to make them again" {
   (seed, count) = (each(u64(0), 407, u64.max_value()), each(4..=10))
-  solved = maker.make(seed, count)
-  for svg in [puzzle_page(solved.puzzle, seed), key_page(solved, seed)] {
+  made = edition.of(seed, count)
+  for svg in both_pages(made) {
     (tangle, map) = (read_panel(svg, "tangle"), read_panel(svg, "map"))
     expect svg.contains(">No. {seed} · {count} towns · {tangle.lines.size} flights</text>")
 
@@ -384,15 +376,9 @@ test "both pages have the tangle beside the map, and say at the foot how to make
   }
 }
 
-// A graded puzzle's page and its key.
-fn graded_pages(seed: u64, count: Int, level: Level) -> List<Text> {
-  solved = graded.make(seed, count, level)
-  [puzzle_page(solved.puzzle, seed, level.grade), key_page(solved, seed, level.grade)]
-}
-
 test "both graded pages end their foot with the grade, and have that grade's names" {
   (seed, count, level) = (each(u64(7), u64.max_value()), each(6..=10), each(Level.all))
-  for svg in graded_pages(seed, count, level) {
+  for svg in both_pages(edition.of(seed, count, level)) {
     tangle = read_panel(svg, "tangle")
     flights = tangle.lines.size
     expect svg.contains(">No. {seed} · {count} towns · {flights} flights · {level.name}</text>")
@@ -404,7 +390,7 @@ test "both graded pages end their foot with the grade, and have that grade's nam
 test "both graded maps number the towers in reading order, each number by its tower and in the clear" {
   set_time_limit(120s)
   count = each(6..=10)
-  for svg in graded_pages(u64(each(0..5)), count, each(Level.all)) {
+  for svg in both_pages(edition.of(u64(each(0..5)), count, each(Level.all))) {
     map = read_panel(svg, "map")
     in_order = map.discs.sorted_by(((x, y)) => (y, x))
     var drawn = map.discs.map(at => model.tower_ink(at))
@@ -422,13 +408,13 @@ test "both graded maps number the towers in reading order, each number by its to
 
 test "a graded puzzle as it's drawn has one answer, and its map shows no more than the labels" {
   (seed, count, level) = (u64(each(0..2)), each(6..=8), each(Level.all))
-  solved = graded.make(seed, count, level)
-  svg = puzzle_page(solved.puzzle, seed, level.grade)
+  made = edition.of(seed, count, level)
+  svg = puzzle_page(made.question)
   (tangle, map) = (read_panel(svg, "tangle"), read_panel(svg, "map"))
-  expect model.every_answer(map.discs, tangle.flights(), map.labels()) == [solved.answer]
+  expect model.every_answer(map.discs, tangle.flights(), map.labels()) == [made.solved.answer]
 
   // Beside what an ungraded map has, there are only the numbers and their style.
-  labels = solved.puzzle.labels
+  labels = made.solved.puzzle.labels
   expect map.labels().sorted() == labels.map(label => (Int(label.town), Int(label.tower)))
   expect map.shapes.size == 3 + 19 + 2 * count + 2 * labels.size + 1 + count
 }
@@ -444,17 +430,15 @@ test "both pages gain an added town at the key's tower, and its initial at the f
 
   // An easy puzzle keeps its grade whichever town is added.
   (count, is_graded) = each((4, false), (7, false), (10, false), (6, true), (10, true))
-  grade: Grade? = if is_graded { :easy } else { none }
+  level: Level? = if is_graded { :easy } else { none }
   seed = u64(each(0..2))
-  made = if is_graded { graded.make(seed, count, :easy) } else { maker.make(seed, count) }
-  plain = [puzzle_page(made.puzzle, seed, grade), key_page(made, seed, grade)]
+  made = edition.of(seed, count, level)
+  plain = both_pages(made)
   key = read_panel(plain[1], "map")
   for town in 0..count {
-    if made.puzzle.is_labeled(town) { continue }
-    solved = made.with_label(town)
+    if made.question.puzzle.is_labeled(town) { continue }
     (letter, at) = key.initials[town]
-    both = [puzzle_page(solved.puzzle, seed, grade, town), key_page(solved, seed, grade, town)]
-    for i, svg in both {
+    for i, svg in both_pages(edition.of(seed, count, level, town)) {
       (map, before) = (read_panel(svg, "map"), read_panel(plain[i], "map"))
       expect map.given() == (before.given() + [(Int(town), at)]).sorted()
       expect Set.of(map.initials) == Set.of(before.initials + [(letter, at)])
@@ -482,7 +466,7 @@ test "in a tangle of any size, there's room at every town for the widest name" {
 }
 
 test "a pasted page leaves the book's captions, titles and other drawings alone" {
-  for svg in graded_pages(1415, 6, :hard) {
+  for svg in both_pages(edition.of(1415, 6, :hard)) {
     selectors = style_rules(svg).map(((selector, _)) => selector)
     for theirs in [".caption", ".title", ".name", ".number", ".footer", "text"] {
       expect not selectors.has(theirs)
@@ -492,8 +476,7 @@ test "a pasted page leaves the book's captions, titles and other drawings alone"
 
 // Both pages of an ungraded puzzle, and both of a graded one.
 fn each_kind_of_page(seed: u64) -> List<Text> {
-  solved = maker.make(seed, 5)
-  [puzzle_page(solved.puzzle, seed), key_page(solved, seed)] + graded_pages(seed, 6, :easy)
+  both_pages(edition.of(seed, 5)) + both_pages(edition.of(seed, 6, :easy))
 }
 
 fn tags_of(svg: Str) -> List<html.Tag> {

@@ -5,25 +5,20 @@
 // Only the last two tests pin the look of a page, which is free to change if the owner asks.
 import codec
 import sha256
+import ./edition
 import ./graded { Level }
 import ./hints
-import ./maker
-import ./names
 import ./pages
 import ./towers { TownCount }
 
 fn written_out(seed: u64, count: TownCount, level: Level? = none) -> Text {
-  solved = if level is some(asked) {
-    graded.make(seed, count, asked)
-  } else {
-    maker.make(seed, count)
-  }
-
+  made = edition.of(seed, count, level)
+  solved = made.solved
   towers = solved.puzzle.towers.points.map(point => "{point.x},{point.y}")
   routes = solved.puzzle.routes.map(route => "{route.low}-{route.high}")
   labels = solved.puzzle.labels.map(label => "{label.town}@{label.tower}")
   """
-    towns {names.for_seed(seed, level?.grade)[..count].join(" ")}
+    towns {made.question.town_names().join(" ")}
     towers {towers.join(" ")}
     routes {routes.join(" ")}
     labels {labels.join(" ")}
@@ -81,9 +76,7 @@ test "the hints of a puzzle of each size and grade are what they always were" {
   set_time_limit(120s)
   var written = ""
   for count in 6..=10 {
-    for level in Level.all {
-      written += hints.text(graded.make(1, count, level), 1, level.grade)
-    }
+    for level in Level.all { written += hints.text(edition.of(1, count, level)) }
   }
 
   expect codec.hex(sha256.sha256(written)[..8]) == "5c74be86919c7d22"
@@ -94,8 +87,8 @@ test "ungraded pages keep their look, byte for byte" {
   var drawn = ""
   for count in 4..=10 {
     for seed in u64(0)..3 {
-      solved = maker.make(seed, count)
-      drawn += pages.puzzle_page(solved.puzzle, seed) + pages.key_page(solved, seed)
+      made = edition.of(seed, count)
+      drawn += pages.puzzle_page(made.question) + pages.key_page(made)
     }
   }
 
@@ -107,9 +100,8 @@ test "so do graded pages" {
   var drawn = ""
   for count in 6..=10 {
     for level in Level.all {
-      solved = graded.make(1, count, level)
-      drawn += pages.puzzle_page(solved.puzzle, 1, level.grade)
-      drawn += pages.key_page(solved, 1, level.grade)
+      made = edition.of(1, count, level)
+      drawn += pages.puzzle_page(made.question) + pages.key_page(made)
     }
   }
 
