@@ -1,7 +1,7 @@
-import ./maker
 import ./model_steps { words }
 import ./puzzle { Route }
 import ./towers { Towers }
+import ./ungraded
 
 // A round trip of four towns, for the corners of a square, with A at the top left.
 fn round_trip() -> Puzzle {
@@ -49,7 +49,7 @@ fn in_words(failure: Failure) -> Text {
 
 test "the choices, and how each fails, are the model's, however many towns are placed" {
   set_time_limit(120s)
-  solved = maker.make(u64(each(0..3)), each(4..=10))
+  solved = ungraded.make(u64(each(0..3)), each(4..=10))
   var placed = List<Label>()
   for town, tower in solved.answer {
     position = model_steps.start_of(Puzzle { ..solved.puzzle, labels: placed })

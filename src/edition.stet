@@ -1,11 +1,11 @@
 // A puzzle as it goes to print: the one that its number gives, with any chosen town labeled too.
 import ./graded { Level }
-import ./maker
 import ./names
 import ./puzzle { Label, Puzzle }
 import ./solver { Solved }
 import ./steps
 import ./towers { TownCount }
+import ./ungraded
 
 // All that's printed about a puzzle, except for its answer. `level` is none if it's ungraded, and
 // `added` is the chosen town, unless there's none or it was labeled already.
@@ -86,7 +86,7 @@ pub fn make(seed: u64, count: TownCount, level: Level?, chosen: Size?) -> Editio
 fn numbered(seed: u64, count: TownCount, level: Level?) -> Solved {
   match level {
     some(asked) => graded.make(seed, count, asked)
-    none => maker.make(seed, count)
+    none => ungraded.make(seed, count)
   }
 }
 

@@ -1,11 +1,11 @@
 // Holds finished puzzles to the rules in NOTES.md. The numbers here come from there, and the
-// measuring from the model, so that loosening the maker can't loosen these too.
+// measuring from the model, so that loosening the makers can't loosen these too.
 import ./graded { GradedCount, Level }
-import ./maker
 import ./model
 import ./puzzle { Puzzle }
 import ./solver
 import ./towers { TownCount }
+import ./ungraded
 
 table fewest_inland(count: Int) -> Int {
   4 or 5 => 0
@@ -54,7 +54,7 @@ fn check_labels(made: Puzzle, answer: [Int]) {
 }
 
 fn check_puzzle(seed: u64, count: TownCount) {
-  solved = maker.make(seed, count)
+  solved = ungraded.make(seed, count)
   check_map(solved.puzzle)
   check_flights(solved.puzzle)
   check_labels(solved.puzzle, solved.answer)

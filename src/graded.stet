@@ -1,7 +1,7 @@
 // Makes a puzzle of a given grade: labels every tower, and takes labels away for as long as the
 // puzzle gets no harder than that.
 import random
-import ./maker
+import ./drafts { has_good_map }
 import ./puzzle { Label, Puzzle }
 import ./solver { Solved }
 import ./steps { Grade }
@@ -15,17 +15,15 @@ pub table Level | grade: Grade | first_stream: Int {
   hard          | :hard        | 300
 }
 
-// Those of the rules in NOTES.md that are proved. That no label is spare is left to graded.tests.
-spec fn is_well_made(made: Puzzle, count: Int) -> Bool {
-  made.towers.points.size == count
-    and 2 <= 2 * made.labels.size <= count + 1
-    and maker.has_good_map(made)
+// The limits are from NOTES.md. That no label is spare is left to graded.tests.
+spec fn is_up_to_half_labeled(made: Puzzle, count: Int) -> Bool {
+  2 <= 2 * made.labels.size <= count + 1
 }
 
 // The same seed, count and level always give the same puzzle.
 pub fn make(seed: u64, count: GradedCount, level: Level) -> Solved {
-  claim steps.grade(result.puzzle) == level.grade
-  claim is_well_made(result.puzzle, count)
+  claim result.puzzle.size() == count and steps.grade(result.puzzle) == level.grade
+  claim has_good_map(result.puzzle) and is_up_to_half_labeled(result.puzzle, count)
 
   // A stream of its own makes this unrelated to the number's other puzzles.
   var rng = random.stream(seed, level.first_stream + count)
@@ -38,9 +36,10 @@ pub fn make(seed: u64, count: GradedCount, level: Level) -> Solved {
 
 // Returns none if this try is too easy, or needs too many labels or none.
 fn draft(edit rng: random.Rng, count: GradedCount, grade: Grade) -> Puzzle? {
-  claim if result is some(made) { steps.grade(made) == grade and is_well_made(made, count) }
+  claim if result is some(made) { made.size() == count and steps.grade(made) == grade }
+  claim if result is some(made) { has_good_map(made) and is_up_to_half_labeled(made, count) }
 
-  (unlabeled, answer) = try maker.draft_unlabeled(edit rng, count)
+  (unlabeled, answer) = try drafts.unlabeled(edit rng, count)
   made = with_labels(unlabeled, needed_labels(edit rng, unlabeled, answer, grade))
   if 1 <= made.labels.size <= count.ceil_div(2) and steps.grade(made) == grade {
     made

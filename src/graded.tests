@@ -1,6 +1,7 @@
 import ./geometry
 import ./model
 import ./model_steps
+import ./ungraded
 
 const easiest_first: List<Text> = ["easy", "medium", "hard", "beyond hard"]
 
@@ -60,7 +61,7 @@ test "no two grades of a number, or of nearby numbers, share most of their tower
   count = each(6..=10)
   var maps = List<List<geometry.Point>>()
   for seed in u64(0)..8 {
-    maps.push(maker.make(seed, count).puzzle.towers.points)
+    maps.push(ungraded.make(seed, count).puzzle.towers.points)
     for level in Level.all { maps.push(make(seed, count, level).puzzle.towers.points) }
   }
 

@@ -1,5 +1,5 @@
-import ./maker
 import ./model_steps
+import ./ungraded
 
 test grade_of_width {
   1  => :easy
@@ -18,7 +18,7 @@ fn with_more_labels(solved: Solved, extra: Int) -> Solved {
 
 test "the grade, and the order in which towns are placed, are the model's" {
   set_time_limit(120s)
-  solved = with_more_labels(maker.make(u64(each(0..4)), each(4..=10)), each(0, 2, 4))
+  solved = with_more_labels(ungraded.make(u64(each(0..4)), each(4..=10)), each(0, 2, 4))
   expected = model_steps.work_out(solved.puzzle, solved.answer)
   expect grade(solved.puzzle).words == expected.grade
   expect working(solved).map(hint => (Int(hint.label().town), Int(hint.label().tower)))
@@ -27,12 +27,12 @@ test "the grade, and the order in which towns are placed, are the model's" {
 
 test "the labels and the hints together are the key" {
   set_time_limit(120s)
-  solved = maker.make(u64(each(0..10)), each(4..=10))
+  solved = ungraded.make(u64(each(0..10)), each(4..=10))
   placed = placed_by(solved.puzzle, working(solved)).sorted_by(label => label.town)
   expect placed.map(label => Int(label.tower)) == solved.answer
 }
 
 test "a puzzle with a second answer is beyond hard" {
-  made = maker.make(u64(each(0..3)), each(4..=8)).puzzle
+  made = ungraded.make(u64(each(0..3)), each(4..=8)).puzzle
   expect grade(Puzzle { ..made, labels: made.labels[1..] }) == :beyond_hard
 }

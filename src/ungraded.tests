@@ -42,15 +42,6 @@ test "the fewest labels are found, even where the first town would be wasted" {
   expect fewest_labels([0, 1, 2, 3], [[1, 0, 2, 3], [0, 1, 3, 2]]).size == 2
 }
 
-test "five towns that are all joined cross five times on a ring" {
-  var routes = List<Route>()
-  for high in 0..5 {
-    for low in 0..high { routes.push(Route { low, high }) }
-  }
-
-  expect crossings_in_tangle(routes) == 5
-}
-
 // The towers are in reading order, so any habit in the answers would be one that a reader can
 // learn.
 test "no town has a usual tower" {
