@@ -1,9 +1,9 @@
 // A puzzle as it goes to print: the one that its number gives, with any chosen town labeled too.
-import ./graded { Level }
+import ./graded
 import ./names
 import ./puzzle { Label, Puzzle }
 import ./solver { Solved }
-import ./steps
+import ./steps { Level }
 import ./towers { TownCount }
 import ./ungraded
 
@@ -23,9 +23,7 @@ pub type Question {
 
 pub fn Question.is_graded(self) -> Bool { @level is not none }
 
-pub fn Question.town_names(self) -> List<Text> {
-  names.for_seed(@seed, @level?.grade)[..@puzzle.size()]
-}
+pub fn Question.town_names(self) -> List<Text> { names.for_seed(@seed, @level)[..@puzzle.size()] }
 
 // The line that ends both pages and begins the hints. It has all that's needed to make them again.
 pub fn Question.foot(self) -> Text {

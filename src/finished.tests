@@ -1,9 +1,10 @@
 // Holds finished puzzles to the rules in NOTES.md. The numbers here come from there, and the
 // measuring from the model, so that loosening the makers can't loosen these too.
-import ./graded { GradedCount, Level }
+import ./graded { GradedCount }
 import ./model
 import ./puzzle { Puzzle }
 import ./solver
+import ./steps { Level }
 import ./towers { TownCount }
 import ./ungraded
 

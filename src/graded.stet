@@ -4,16 +4,10 @@ import random
 import ./drafts { has_good_map }
 import ./puzzle { Label, Puzzle }
 import ./solver { Solved }
-import ./steps { Grade }
+import ./steps { Grade, Level }
+import ./streams
 
 pub type GradedCount = Int where 6 <= it <= 10
-
-// The grades that can be asked for. Printed puzzles depend on the streams.
-pub table Level | grade: Grade | first_stream: Int {
-  easy          | :easy        | 100
-  medium        | :medium      | 200
-  hard          | :hard        | 300
-}
 
 // The limits are from NOTES.md. That no label is spare is left to graded.tests.
 spec fn is_up_to_half_labeled(made: Puzzle, count: Int) -> Bool {
@@ -25,8 +19,7 @@ pub fn make(seed: u64, count: GradedCount, level: Level) -> Solved {
   claim result.puzzle.size() == count and steps.grade(result.puzzle) == level.grade
   claim has_good_map(result.puzzle) and is_up_to_half_labeled(result.puzzle, count)
 
-  // A stream of its own makes this unrelated to the number's other puzzles.
-  var rng = random.stream(seed, level.first_stream + count)
+  var rng = streams.for_graded(seed, count, level)
   loop {
     if draft(edit rng, count, level.grade) is some(labeled) {
       return Solved.of(labeled) else panic("a puzzle that steps can finish has one answer")

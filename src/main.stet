@@ -3,10 +3,11 @@
 import cli
 import io
 import ./edition { Edition }
-import ./graded { GradedCount, Level }
+import ./graded { GradedCount }
 import ./hints
 import ./names
 import ./pages
+import ./steps { Level }
 import ./towers { TownCount }
 
 // Makes an Uncross the Airship Routes puzzle, as SVG.

@@ -405,7 +405,7 @@ test "any label either keeps the towns' names and the grade, or gets that warnin
   set_time_limit(120s)
   with_tool(() => {
     (seed, level) = (u64(each(0..3)), each(Level.all))
-    for name in names.for_seed(seed, level.grade)[..6] {
+    for name in names.for_seed(seed, level)[..6] {
       ran = run_command("-n 6 -s {seed} -g {level.name} --label {name[..1]}")
       if ran.exit_code == 0 {
         // It's named in the tangle, and again on the map.

@@ -1,7 +1,8 @@
 // The towns' names. Each town has its own initial, so that one letter is enough to name a tower.
-import random
-import ./steps { Grade }
+import ./steps { Level }
+import ./streams
 
+// Printed puzzles depend on these, and on their order.
 const names_by_initial: List<List<Text>> = [
   ["Alder", "Amber", "Ashby", "Avoca"],
   ["Brill", "Bexley", "Brora", "Birch"],
@@ -16,9 +17,8 @@ const names_by_initial: List<List<Text>> = [
 ]
 
 // Returns a name for each of the ten possible towns, from A to J.
-pub fn for_seed(seed: u64, grade: Grade? = none) -> List<Text> {
-  // A stream of its own for each grade, so that choosing the names doesn't change the puzzles.
-  var rng = random.stream(seed, if grade is some(printed) { 2 + Int(printed) } else { 1 })
+pub fn for_seed(seed: u64, level: Level?) -> List<Text> {
+  var rng = streams.for_names(seed, level)
   var names = List<Text>()
   for choices in names_by_initial { names.push(choices[rng.below(choices.size)]) }
   names
@@ -36,12 +36,12 @@ test "an initial in either case leads back to its town" {
   expect town_of(initial(town)) == town and town_of(initial(town).lower_ascii()) == town
 }
 
-test "the initials run from A to J" (seed: u64, grade: Grade?) {
-  expect for_seed(seed, grade).map(name => "{name[..1]}").join("") == "ABCDEFGHIJ"
+test "the initials run from A to J" (seed: u64, level: Level?) {
+  expect for_seed(seed, level).map(name => "{name[..1]}").join("") == "ABCDEFGHIJ"
 }
 
 test "each grade of a number has names of its own" {
-  grades: List<Grade?> = [none, :easy, :medium, :hard]
+  levels: List<Level?> = [none, :easy, :medium, :hard]
   seed = u64(each(0..20))
-  expect Set.of(grades.map(grade => for_seed(seed, grade))).size == 4
+  expect Set.of(levels.map(level => for_seed(seed, level))).size == 4
 }

@@ -1,8 +1,8 @@
 // These tests read a page back as its reader would, from the drawn shapes alone.
 import html
-import ./graded { Level }
 import ./model
 import ./names
+import ./steps { Level }
 import ./towers { TownCount }
 
 data Panel {
@@ -382,7 +382,7 @@ test "both graded pages end their foot with the grade, and have that grade's nam
     tangle = read_panel(svg, "tangle")
     flights = tangle.lines.size
     expect svg.contains(">No. {seed} · {count} towns · {flights} flights · {level.name}</text>")
-    expect tangle.names == names.for_seed(seed, level.grade)[..count]
+    expect tangle.names == names.for_seed(seed, level)[..count]
     expect read_panel(svg, "map").names.all(name => tangle.names.has(name))
   }
 }

@@ -6,9 +6,9 @@
 import codec
 import sha256
 import ./edition
-import ./graded { Level }
 import ./hints
 import ./pages
+import ./steps { Level }
 import ./towers { TownCount }
 
 fn written_out(seed: u64, count: TownCount, level: Level? = none) -> Text {

@@ -15,6 +15,13 @@ pub table Grade | words: Str {
 
 pub fn Grade.is_harder_than(self, other: Grade) -> Bool { Int(self) > Int(other) }
 
+// The grades that can be asked for, and so printed at a page's foot.
+pub table Level | grade: Grade {
+  easy          | :easy
+  medium        | :medium
+  hard          | :hard
+}
+
 table grade_of_width(width: Int) -> Grade {
   1      => :easy
   2 or 3 => :medium

@@ -3,6 +3,7 @@ import random
 import ./drafts { has_good_map }
 import ./puzzle { Label, Puzzle }
 import ./solver { Solved }
+import ./streams
 import ./towers { TownCount }
 
 // The limits are from NOTES.md. That no fewer labels would do is left to finished.tests.
@@ -15,7 +16,7 @@ pub fn make(seed: u64, count: TownCount) -> Solved {
   claim result.puzzle.size() == count
   claim has_good_map(result.puzzle) and has_few_labels(result.puzzle)
 
-  var rng = random.new(seed)
+  var rng = streams.for_ungraded(seed)
   loop {
     if draft(edit rng, count) is some(labeled) {
       return Solved.of(labeled) else panic("the labels exclude every answer but one")
