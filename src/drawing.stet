@@ -16,6 +16,17 @@ pub const panel_size = grid_size * square + 2 * margin
 const disc_radius = 13  // Half a square, so a route always passes a disc with paper to spare.
 const ring_radius = 185
 
+// The tangle's names stand outside its ring, on an ellipse, as they're wider than they're high.
+// These leave the widest name clear of its disc and of the frame, with any count of towns.
+const names_x_radius = ring_radius + 50
+const names_y_radius = ring_radius + 32
+
+// How a disc that has a town is painted. It's filled if the town was given, by a label.
+table Paint | disc_class: Str | initial_class: Str {
+  plain     | "uncross-town"  | "uncross-on-town"
+  filled    | "uncross-given" | "uncross-on-given"
+}
+
 // The towns stand around a ring in alphabetical order, which says nothing about their towers.
 pub fn tangle(names: [Text], routes: [Route]) -> Html {
   center = Pixel { x: panel_size / 2, y: panel_size / 2 }
@@ -23,10 +34,8 @@ pub fn tangle(names: [Text], routes: [Route]) -> Html {
     List.filled_by(names.size, town => around(center, ring_radius, ring_radius, town, names.size))
   var towns = List<Html>()
   for town, name in names {
-    towns.push(town_disc(spots[town], name, "town"))
-    towns.push(
-      name_text(around(center, ring_radius + 50, ring_radius + 32, town, names.size), name)
-    )
+    towns.push(town_disc(spots[town], name, :plain))
+    towns.push(name_text(around(center, names_x_radius, names_y_radius, town, names.size), name))
   }
 
   lines = route_lines(spots, routes)
@@ -43,11 +52,9 @@ pub fn unsolved_map(names: [Text], points: [Point], labels: [Label], is_numbered
   var parts: List<Html> = [grid()]
   for tower, at in spots {
     if labels.first_where(label => label.tower == tower) is some(label) {
-      parts.push(named_tower(edit sheet, at, names[label.town], "given"))
+      parts.push(named_tower(edit sheet, at, names[label.town], :filled))
     } else {
-      parts.push(
-        "{struts(at)}<circle class='uncross-blank' cx='{at.x}' cy='{at.y}' r='{disc_radius}'/>\n"
-      )
+      parts.push(blank_tower(at))
     }
   }
 
@@ -64,8 +71,8 @@ pub fn solved_map(names: [Text], solved: Solved, is_numbered: Bool) -> Html {
   var parts: List<Html> = [grid()]
   parts.append(route_lines(spots, solved.puzzle.routes))
   for town, at in spots {
-    is_given = solved.puzzle.is_labeled(town)
-    parts.push(named_tower(edit sheet, at, names[town], if is_given { "given" } else { "town" }))
+    paint: Paint = if solved.puzzle.is_labeled(town) { :filled } else { :plain }
+    parts.push(named_tower(edit sheet, at, names[town], paint))
   }
 
   if is_numbered {
@@ -75,9 +82,13 @@ pub fn solved_map(names: [Text], solved: Solved, is_numbered: Bool) -> Html {
   Html.join(parts)
 }
 
-fn named_tower(edit sheet: Sheet, at: Pixel, name: Str, kind: Str) -> Html {
+fn blank_tower(at: Pixel) -> Html {
+  "{struts(at)}<circle class='uncross-blank' cx='{at.x}' cy='{at.y}' r='{disc_radius}'/>\n"
+}
+
+fn named_tower(edit sheet: Sheet, at: Pixel, name: Str, paint: Paint) -> Html {
   name_at = sheet.add_name(at, name)
-  "{struts(at)}{town_disc(at, name, kind)}{name_text(name_at, name)}"
+  "{struts(at)}{town_disc(at, name, paint)}{name_text(name_at, name)}"
 }
 
 fn tower_numbers(edit sheet: Sheet, points: [Point]) -> List<Html> {
@@ -152,10 +163,10 @@ fn struts(at: Pixel) -> Html {
   "<path class='uncross-struts' d='M{at.x - 11} {at.y - 11}l22 22m0 -22l-22 22'/>\n"
 }
 
-fn town_disc(at: Pixel, name: Str, kind: Str) -> Html {
+fn town_disc(at: Pixel, name: Str, paint: Paint) -> Html {
   """
-    <circle class="uncross-{kind}" cx="{at.x}" cy="{at.y}" r="{disc_radius}"/>
-    <text class="uncross-initial uncross-on-{kind}" x="{at.x}" y="{at.y}" dy="5.5">{name[..1]}</text>
+    <circle class="{paint.disc_class}" cx="{at.x}" cy="{at.y}" r="{disc_radius}"/>
+    <text class="uncross-initial {paint.initial_class}" x="{at.x}" y="{at.y}" dy="5.5">{name[..1]}</text>
 
     """
 }

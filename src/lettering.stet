@@ -7,8 +7,8 @@ pub data Pixel { x: Int, y: Int }
 // than Liberation. To each side of its center, a name reaches up to 5.5 pixels a letter, and 28 in
 // all.
 const letter_width = 11
-const longest_half_width = 28
-const half_height = 9
+const name_max_half_width = 28
+const name_half_height = 9
 const digit_width = 9
 const digit_half_height = 6
 
@@ -25,6 +25,13 @@ pub fn around(center: Pixel, x_radius: Int, y_radius: Int, index: Int, count: In
     x: center.x + nearest(F64(x_radius) * angle.sin()),
     y: center.y - nearest(F64(y_radius) * angle.cos()),
   }
+}
+
+// One of the `directions`, clockwise from straight up, as a step across and down. Only the ratio of
+// the two matters, and the step is long so that rounding them hardly changes it.
+fn direction(index: Int) -> Pixel {
+  length = 100
+  around(Pixel { x: 0, y: 0 }, length, length, index, directions)
 }
 
 fn nearest(value: F64) -> Int { value.round().to_int() else panic("a position is finite") }
@@ -46,8 +53,8 @@ fn Area.gap(self, other: Area) -> Int {
 fn plot(tower: Pixel) -> Area {
   Area {
     center: tower,
-    half_width: longest_half_width,
-    half_height: tower_reach + spacing + 2 * half_height,
+    half_width: name_max_half_width,
+    half_height: tower_reach + spacing + 2 * name_half_height,
   }
 }
 
@@ -77,8 +84,8 @@ pub fn Sheet.add_line(edit self, from: Pixel, to: Pixel) {
 // Returns the center of the name: below its tower if there's room, and else where there's most.
 // It may have to lie over a route, but over nothing else.
 pub fn Sheet.add_name(edit self, tower: Pixel, name: Str) -> Pixel {
-  half_wide = min((name.size * letter_width).ceil_div(2), longest_half_width)
-  @take_roomiest(@spots_beside(tower, half_wide, half_height, directions / 2))
+  half_width = min((name.size * letter_width).ceil_div(2), name_max_half_width)
+  @take_roomiest(@spots_beside(tower, half_width, name_half_height, directions / 2))
 }
 
 // Returns the center of the number: above its tower if there's room, and else where there's most.
@@ -95,20 +102,22 @@ pub fn Sheet.add_number(edit self, tower: Pixel, number: Str) -> Pixel {
 fn Sheet.spots_beside(
   self,
   tower: Pixel,
-  half_wide: Int,
-  half_high: Int,
+  half_width: Int,
+  half_height: Int,
   first_direction: Int,
 ) -> List<Area> {
   var choices = List<Area>()
   for turn in 0..directions {
-    way = around(Pixel { x: 0, y: 0 }, 100, 100, first_direction + turn, directions)
+    way = direction(first_direction + turn)
+
+    // Dividing by the longer part takes the direction out to a side of the rectangle.
     longer = max(way.x.abs(), way.y.abs())
     center = Pixel {
-      x: tower.x + (tower_reach + spacing + half_wide) * way.x / longer,
-      y: tower.y + (tower_reach + spacing + half_high) * way.y / longer,
+      x: tower.x + (tower_reach + spacing + half_width) * way.x / longer,
+      y: tower.y + (tower_reach + spacing + half_height) * way.y / longer,
     }
 
-    area = Area { center, half_width: half_wide, half_height: half_high }
+    area = Area { center, half_width, half_height }
     if @is_free(tower, area) and @is_nearest(tower, center) { choices.push(area) }
   }
 

@@ -9,7 +9,7 @@ test "a name keeps off the routes" {
   var sheet = Sheet.new(200, [tower])
   for x in [0, 100, 200] { sheet.add_line(tower, Pixel { x, y: 200 }) }
   for x in [0, 200] { sheet.add_line(tower, Pixel { x, y: 100 }) }
-  expect sheet.add_name(tower, "Alder").y < 100 - half_height
+  expect sheet.add_name(tower, "Alder").y < 100 - name_half_height
 }
 
 test "a name keeps off the panel's edge and other names" {
@@ -29,8 +29,8 @@ test "a number goes above its tower if there's room, and keeps off a route" {
 }
 
 // The spots straight above and below a tower that are free for lettering of this size.
-fn Sheet.ends(self, at: Pixel, half_wide: Int, half_high: Int) -> List<Area> {
-  @spots_beside(at, half_wide, half_high, 0).filter(area => area.center.x == at.x)
+fn Sheet.ends(self, at: Pixel, half_width: Int, half_height: Int) -> List<Area> {
+  @spots_beside(at, half_width, half_height, 0).filter(area => area.center.x == at.x)
 }
 
 // Tries all the lettering that a neighbor could have, wherever it stands on the grid.
@@ -40,8 +40,8 @@ test "a tower's neighbors can't take the spots above and below it, nor its own n
   (for_name, for_number) = (alone.ends(middle, 28, 9), alone.ends(middle, 9, 6))
   expect for_name.size == 2 and for_number.size == 2
 
-  (half_wide, half_high) = each((22, 9), (28, 9), (5, 6), (9, 6))
-  for own in alone.spots_beside(middle, half_wide, half_high, 0) {
+  (half_width, half_height) = each((22, 9), (28, 9), (5, 6), (9, 6))
+  for own in alone.spots_beside(middle, half_width, half_height, 0) {
     expect for_number.any(end => end.gap(own) >= spacing)
   }
 
@@ -50,7 +50,7 @@ test "a tower's neighbors can't take the spots above and below it, nor its own n
       if across * across + down * down < 3 * 3 { continue }
       neighbor = Pixel { x: middle.x + across * square, y: middle.y + down * square }
       var sheet = Sheet.new(600, [middle, neighbor])
-      sheet.taken = sheet.spots_beside(neighbor, half_wide, half_high, 0)
+      sheet.taken = sheet.spots_beside(neighbor, half_width, half_height, 0)
       expect sheet.ends(middle, 28, 9) == for_name and sheet.ends(middle, 9, 6) == for_number
     }
   }

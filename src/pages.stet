@@ -9,6 +9,7 @@ import ./solver
 // resets what its text would inherit from the book, since a name has room only for its own type.
 const style: Html = embed "style.svg"
 const airship: Html = embed "airship.svg"
+const airship_width = 222  // With its tower. The drawing ends level with the right side of the map.
 
 const gutter = 32
 const panel_top = 164
@@ -62,7 +63,7 @@ fn page(question: Question, content: Content) -> Text {
     <text class="uncross-title" x="{left}" y="58">{content.title}</text>
     <text class="uncross-rules" x="{left}" y="88">{content.first_line}</text>
     <text class="uncross-rules" x="{left}" y="111">{content.second_line}</text>
-    <g transform="translate({width - gutter - 222} 18)">{airship}</g>
+    <g transform="translate({width - gutter - airship_width} 18)">{airship}</g>
     <text class="uncross-caption" x="{left + panel_size / 2}" y="{panel_top - 12}">THE FLIGHTS</text>
     <text class="uncross-caption" x="{right + panel_size / 2}" y="{panel_top - 12}">{content.map_caption}</text>
     <g class="uncross-tangle" transform="translate({left} {panel_top})">
