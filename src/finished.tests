@@ -2,6 +2,7 @@
 // measuring from the model, so that loosening the makers can't loosen these too.
 import ./graded { GradedCount }
 import ./model
+import ./pairs
 import ./puzzle { Puzzle }
 import ./solver
 import ./steps { Level }
@@ -16,7 +17,7 @@ table fewest_inland(count: Int) -> Int {
 }
 
 fn check_map(made: Puzzle) {
-  spots = made.towers.points.map(point => (Int(point.x), Int(point.y)))
+  spots = pairs.of_points(made.towers.points)
   for i, (x, y) in spots {
     expect spots[..i].all(other => (other.0 - x).pow(2) + (other.1 - y).pow(2) >= 3 * 3)
   }
@@ -29,7 +30,7 @@ fn check_map(made: Puzzle) {
 
 fn check_flights(made: Puzzle) {
   count = made.size()
-  flights = made.routes.map(route => (Int(route.low), Int(route.high)))
+  flights = pairs.of_routes(made.routes)
   expect Set.of(flights).size == flights.size
   expect model.is_in_one_piece(flights, count)
   for town in 0..count {

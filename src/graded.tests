@@ -1,6 +1,6 @@
 import ./geometry
-import ./model
 import ./model_steps
+import ./puzzle { answers_by_model }
 import ./ungraded
 
 const easiest_first: List<Text> = ["easy", "medium", "hard", "beyond hard"]
@@ -35,9 +35,7 @@ test "so does a puzzle with any number" (seed: u64, count: GradedCount, level: L
 test "trying every order finds the key's answer and no other" {
   set_time_limit(120s)
   solved = make(u64(each(0..3)), each(6..=9), each(Level.all))
-  start = model_steps.start_of(solved.puzzle)
-  labels = solved.puzzle.labels.map(label => (Int(label.town), Int(label.tower)))
-  expect model.every_answer(start.towers, start.routes, labels) == [solved.answer]
+  expect answers_by_model(solved.puzzle) == [solved.answer]
 }
 
 test "no initial is favored for labels, and no town has a usual tower" {

@@ -1,6 +1,7 @@
 // A slow and plain reading of the rules for steps, which calls none of the program's code. It works
 // in the reader's own words, such as "C" for a town, "5" for a tower and "C at 5" for a choice.
 import ./model
+import ./pairs
 import ./puzzle { Puzzle }
 
 // `towers` are in the order of their numbers, and `placed` has the tower of each town, if any.
@@ -8,8 +9,8 @@ pub data Position { towers: List<(Int, Int)>, routes: List<(Int, Int)>, placed: 
 
 pub fn start_of(shown: Puzzle) -> Position {
   Position {
-    towers: shown.towers.points.map(point => (Int(point.x), Int(point.y))),
-    routes: shown.routes.map(route => (Int(route.low), Int(route.high))),
+    towers: pairs.of_points(shown.towers.points),
+    routes: pairs.of_routes(shown.routes),
     placed: List.filled_by(shown.size(), town => {
       shown.labels.first_where(label => label.town == town).map(label => Int(label.tower))
     }),

@@ -1,4 +1,5 @@
 import ./model
+import ./pairs
 import ./towers { scatter }
 
 test "a network is in one piece, with no crossing, no repeated route and no dead end" {
@@ -6,10 +7,10 @@ test "a network is in one piece, with no crossing, no repeated route and no dead
   count = each(4..=10)
   points = scatter(edit rng, count).points
   routes = untangled(edit rng, points)
-  pairs = routes.map(route => (Int(route.low), Int(route.high)))
+  ends = pairs.of_routes(routes)
 
-  expect not model.has_crossing(points.map(point => (Int(point.x), Int(point.y))), pairs)
-  expect Set.of(pairs).size == pairs.size
-  expect model.is_in_one_piece(pairs, count)
+  expect not model.has_crossing(pairs.of_points(points), ends)
+  expect Set.of(ends).size == ends.size
+  expect model.is_in_one_piece(ends, count)
   for tower in 0..count { expect routes_at(routes, tower) >= 2 }
 }

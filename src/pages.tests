@@ -2,6 +2,7 @@
 import html
 import ./model
 import ./names
+import ./pairs
 import ./steps { Level }
 import ./towers { TownCount }
 
@@ -165,10 +166,10 @@ test "the page shows a tangle, and a map with the labels and nothing more" {
   (shown, svg) = (question.puzzle, puzzle_page(question))
   (tangle, map) = (read_panel(svg, "tangle"), read_panel(svg, "map"))
 
-  expect tangle.flights() == shown.routes.map(route => (Int(route.low), Int(route.high)))
+  expect tangle.flights() == pairs.of_routes(shown.routes)
   expect model.has_crossing(tangle.discs, tangle.flights())
   expect map.lines.is_empty()
-  expect map.labels().sorted() == shown.labels.map(label => (Int(label.town), Int(label.tower)))
+  expect map.labels().sorted() == pairs.of_labels(shown.labels)
   expect map.names == map.labels().map(((town, _)) => tangle.names[town])
 
   // Not even the order of the shapes in the file depends on the answer.
@@ -415,7 +416,7 @@ test "a graded puzzle as it's drawn has one answer, and its map shows no more th
 
   // Beside what an ungraded map has, there are only the numbers and their style.
   labels = made.solved.puzzle.labels
-  expect map.labels().sorted() == labels.map(label => (Int(label.town), Int(label.tower)))
+  expect map.labels().sorted() == pairs.of_labels(labels)
   expect map.shapes.size == 3 + 19 + 2 * count + 2 * labels.size + 1 + count
 }
 

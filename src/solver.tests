@@ -1,34 +1,25 @@
 import random
-import ./model
-import ./towers { Towers, scatter }
-
-// Four towers at the corners of a square, in order around it, and a round trip of four towns.
-fn round_trip(labels: [(Int, Int)]) -> Puzzle {
-  corners = [(0, 0), (9, 0), (9, 9), (0, 9)].map(((x, y)) => Point { x, y })
-  Puzzle {
-    towers: Towers.of(corners) else panic("a square has clear lines"),
-    routes: [(0, 1), (1, 2), (2, 3), (0, 3)].map(((low, high)) => Route { low, high }),
-    labels: labels.map(((town, tower)) => Label { town, tower }),
-  }
-}
+import ./pairs
+import ./puzzle { answers_by_model, round_trip }
+import ./towers { scatter }
 
 test "a round trip can be turned and mirrored, until labels pin it down" {
   expect answers(round_trip([])).size == 8
-  expect answers(round_trip([(0, 0)])) == [[0, 1, 2, 3], [0, 3, 2, 1]]
-  expect answers(round_trip([(0, 0), (1, 3)])) == [[0, 3, 2, 1]]
+  expect answers(round_trip([(0, 0)])) == [[0, 1, 3, 2], [0, 2, 3, 1]]
+  expect answers(round_trip([(0, 0), (1, 2)])) == [[0, 2, 3, 1]]
 }
 
 test "a puzzle is solved only if it has exactly one answer" {
-  expect Solved.of(round_trip([(0, 0), (1, 3)]))?.answer == [0, 3, 2, 1]
-  expect Solved.of(round_trip([(0, 0), (2, 2)])) is none  // It can still be mirrored.
-  expect Solved.of(round_trip([(0, 0), (1, 2)])) is none  // Two routes have to cross.
+  expect Solved.of(round_trip([(0, 0), (1, 2)]))?.answer == [0, 2, 3, 1]
+  expect Solved.of(round_trip([(0, 0), (2, 3)])) is none  // It can still be mirrored.
+  expect Solved.of(round_trip([(0, 0), (1, 3)])) is none  // Two routes have to cross.
   expect Solved.of(round_trip([(0, 0), (1, 0)])) is none  // Two towns want one tower.
 }
 
 test "one more label leaves the same puzzle, with the same answer" {
-  solved = Solved.of(round_trip([(0, 0), (1, 3)])) else panic("two labels pin it down")
-  (town, tower) = each((2, 2), (3, 1))
-  expect Solved.of(round_trip([(0, 0), (1, 3), (town, tower)])) == solved.with_label(town)
+  solved = Solved.of(round_trip([(0, 0), (1, 2)])) else panic("two labels pin it down")
+  (town, tower) = each((2, 3), (3, 1))
+  expect Solved.of(round_trip([(0, 0), (1, 2), (town, tower)])) == solved.with_label(town)
 }
 
 test "the search finds just what trying every order finds" {
@@ -43,12 +34,6 @@ test "the search finds just what trying every order finds" {
   }
 
   labels = List.filled_by(rng.below(3), _ => (rng.below(count), rng.below(count)))
-  puzzle = Puzzle {
-    towers: map,
-    routes: routes.map(((low, high)) => Route { low, high }),
-    labels: labels.map(((town, tower)) => Label { town, tower }),
-  }
-
-  spots = map.points.map(point => (Int(point.x), Int(point.y)))
-  expect answers(puzzle) == model.every_answer(spots, routes, labels)
+  shown = pairs.to_puzzle(map, routes, labels)
+  expect answers(shown) == answers_by_model(shown)
 }

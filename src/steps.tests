@@ -1,4 +1,5 @@
 import ./model_steps
+import ./pairs
 import ./ungraded
 
 test grade_of_width {
@@ -21,8 +22,7 @@ test "the grade, and the order in which towns are placed, are the model's" {
   solved = with_more_labels(ungraded.make(u64(each(0..4)), each(4..=10)), each(0, 2, 4))
   expected = model_steps.work_out(solved.puzzle, solved.answer)
   expect grade(solved.puzzle).words == expected.grade
-  expect working(solved).map(hint => (Int(hint.label().town), Int(hint.label().tower)))
-    == expected.order
+  expect working(solved).map(hint => pairs.of_label(hint.label())) == expected.order
 }
 
 test "the labels and the hints together are the key" {

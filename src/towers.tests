@@ -1,4 +1,5 @@
 import ./model
+import ./pairs
 
 test "a map is refused if a line grazes a third tower, whichever one that is" {
   var points: List<Point> = [Point { x: 0, y: 0 }, Point { x: 18, y: 1 }, Point { x: 9, y: 1 }]
@@ -20,10 +21,10 @@ test "scattered towers are apart, and a square or more from every line" {
   }
 
   // On this grid, a distance that's under 1 is under 0.9993.
-  expect model.closest_pass(points.map(point => (Int(point.x), Int(point.y)))) > 0.9999
+  expect model.closest_pass(pairs.of_points(points)) > 0.9999
 }
 
 test "the rim is the towers that no others surround" {
-  points = [(0, 0), (18, 0), (9, 5), (9, 18)].map(((x, y)) => Point { x, y })
+  points = pairs.to_points([(0, 0), (18, 0), (9, 5), (9, 18)])
   expect points.map(point => is_on_rim(points, point)) == [true, true, false, true]
 }

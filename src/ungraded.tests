@@ -1,12 +1,4 @@
-import ./model
-
-fn answers_by_model(made: Puzzle) -> List<List<Int>> {
-  model.every_answer(
-    made.towers.points.map(point => (Int(point.x), Int(point.y))),
-    made.routes.map(route => (Int(route.low), Int(route.high))),
-    made.labels.map(label => (Int(label.town), Int(label.tower))),
-  )
-}
+import ./puzzle { answers_by_model }
 
 test "trying every order finds the key's answer and no other" {
   solved = make(u64(each(0..10)), each(4..=8))
