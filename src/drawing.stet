@@ -102,7 +102,7 @@ fn tower_numbers(edit sheet: Sheet, points: [Point]) -> List<Html> {
   parts
 }
 
-fn pixel_of(point: Point) -> Pixel {
+pub fn pixel_of(point: Point) -> Pixel {
   Pixel { x: margin + point.x * square, y: margin + point.y * square }
 }
 

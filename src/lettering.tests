@@ -1,3 +1,9 @@
+import random
+import ./drawing { panel_size, pixel_of }
+import ./geometry { Coordinate, Point, grid_size }
+import ./ink { Lettered }
+import ./model
+
 const tower = Pixel { x: 100, y: 100 }
 
 test "a name goes below its tower if there's room" {
@@ -60,4 +66,50 @@ test "the frame leaves those spots free, even in a corner of the grid" {
   corner = Pixel { x: each(40, 508), y: each(40, 508) }
   sheet = Sheet.new(548, [corner])
   expect sheet.ends(corner, 28, 9).size == 2 and sheet.ends(corner, 9, 6).size == 2
+}
+
+// A tower, and after it up to nine others that crowd it but keep their three squares apart.
+fn crowd_around(edit rng: random.Rng, first: Point) -> List<Point> {
+  var points: List<Point> = [first]
+  for _ in 0..40 {
+    x = Coordinate.of(first.x + rng.between(-6, 6)) else continue
+    y = Coordinate.of(first.y + rng.between(-6, 6)) else continue
+    if points.size < 10
+        and points.all(other => geometry.squared_distance(other, Point { x, y }) >= 3 * 3) {
+      points.push(Point { x, y })
+    }
+  }
+
+  points
+}
+
+fn Pixel.pair(self) -> (Int, Int) { (@x, @y) }
+
+// Gives every tower this name and this number, with a route from the first to each of the others.
+fn check_crowd(crowd: [Pixel], name: Str, number: Str) {
+  var sheet = Sheet.new(panel_size, crowd), all = List<Lettered>()
+  for other in crowd[1..] { sheet.add_line(crowd[0], other) }
+  for disc in crowd {
+    at = sheet.add_name(disc, name)
+    all.push(Lettered { ink: model.name_ink(name, at.pair()), disc: disc.pair() })
+  }
+
+  for disc in crowd {
+    at = sheet.add_number(disc, number)
+    all.push(Lettered { ink: model.number_ink(number, at.pair()), disc: disc.pair() })
+  }
+
+  ink.check_map(panel_size, crowd.map(disc => disc.pair()), all)
+}
+
+test "anywhere on a crowded map, each name and number is in the frame, by its tower and in the clear" {
+  set_time_limit(120s)
+  (name, number) = (each("Gale", "Alder", "Cobalt"), each("8", "10"))
+  var rng = random.new(u64(each(0..4)))
+  for y in 0..=grid_size {
+    for x in 0..=grid_size {
+      crowd = crowd_around(edit rng, Point { x, y })
+      check_crowd(crowd.map(point => pixel_of(point)), name, number)
+    }
+  }
 }

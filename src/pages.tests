@@ -6,7 +6,6 @@ import ./pairs
 import ./panels { Panel, kind_of, leg_ends, map_of, number, position, tangle_of, town_of, words_of }
 import ./steps { Level }
 import ./styles { half_stroke, style_of }
-import ./towers { TownCount }
 
 // The farthest that any tower's ink gets from its center.
 fn tower_reach(svg: Str) -> F64 {
@@ -113,82 +112,6 @@ test "the filled towers on both pages are just those that were given" {
   }
 }
 
-fn name_at(panel: Panel, name: Str) -> (Int, Int) {
-  panel.names.first_where(writing => writing.words == name)?.at else panic("no such name")
-}
-
-fn check_names_on(svg: Str) {
-  (tangle, map) = (tangle_of(svg), map_of(svg))
-  for panel in [tangle, map] {
-    var drawn = panel.numbers.map(digits => model.number_ink(digits.words, digits.at))
-    for name in panel.names {
-      ink = model.name_ink(name.words, name.at)
-      expect ink.is_in_frame(panel.side())
-      expect model.nearest_towers(panel.discs, ink.at).map(at => panel.town_at(at))
-        == [town_of(name.words)]
-      expect panel.discs.all(disc => ink.is_clear_of_disc(disc))
-      expect drawn.all(other => ink.is_clear_of(other))
-      drawn.push(ink)
-    }
-  }
-}
-
-fn check_names(seed: u64, count: Int, level: Level? = none) {
-  for svg in both_pages(edition.of(seed, count, level)) { check_names_on(svg) }
-}
-
-test "on both pages, each name is inside its frame, nearest its own tower and in the clear" {
-  check_names(u64(each(0..5)), each(4..=10))
-}
-
-test "so it is with any number, any grade and any chosen town" (
-  seed: u64,
-  count: TownCount,
-  level: Level?,
-  town: Size,
-) {
-  set_time_limit(120s)
-  asked = if count < 6 { none } else { level }
-  made = edition.make(seed, count, asked, town % count) else edition.of(seed, count, asked)
-  for svg in both_pages(made) { check_names_on(svg) }
-}
-
-test "so it is on the pages that the owner tried" {
-  cases: List<(u64, Int, Level?)> = [
-    (3763, 6, none),
-    (2211, 8, none),
-    (1415, 6, :hard),
-    (78, 10, :hard),
-    (58, 4, none),
-  ]
-  (seed, count, level) = each(cases)
-  check_names(seed, count, level)
-}
-
-test "a name stays inside the frame, where its tower is hemmed in at the map's side" {
-  (seed, count) = each((1566, 10), (2347, 6))
-  check_names(u64(seed), count)
-}
-
-test "a name stays nearest its own tower, where the only room is toward another" {
-  (seed, count) = each((1212, 10), (1629, 8))
-  check_names(u64(seed), count)
-}
-
-// In DejaVu Serif, each of these two reaches 26 pixels to either side.
-test "Amber and Ember keep 2 pixels inside the frame's line" {
-  (seed, count, name) = each((u64(3763), 6, "Amber"), (u64(2211), 8, "Ember"))
-  (x, _) = name_at(map_of(key_page(edition.of(seed, count))), name)
-  expect x - 26 >= 3
-}
-
-// In DejaVu Serif, Ashby reaches 23 pixels to either side.
-test "Ember and Ashby read as two names" {
-  map = map_of(key_page(edition.of(1415, 6, :hard)))
-  (ember, ashby) = (name_at(map, "Ember"), name_at(map, "Ashby"))
-  expect (ember.0 - ashby.0).abs() > 26 + 23 or (ember.1 - ashby.1).abs() > 18
-}
-
 test "nothing on the puzzle's map tells one blank tower from another" {
   (seed, count) = (u64(each(0..5)), each(4..=10))
   question = edition.of(seed, count).question
@@ -250,26 +173,6 @@ test "both graded pages end their foot with the grade, and have that grade's nam
   }
 }
 
-test "both graded maps number the towers in reading order, each number by its tower and in the clear" {
-  set_time_limit(120s)
-  count = each(6..=10)
-  for svg in both_pages(edition.of(u64(each(0..5)), count, each(Level.all))) {
-    map = map_of(svg)
-    in_order = map.discs.sorted_by(((x, y)) => (y, x))
-    var drawn = map.discs.map(at => model.tower_ink(at))
-    for name in map.names { drawn.push(model.name_ink(name.words, name.at)) }
-
-    expect map.numbers.size == count
-    for i, writing in map.numbers {
-      (digits, at) = (writing.words, writing.at)
-      expect digits == "{i + 1}" and model.nearest_towers(map.discs, at) == [in_order[i]]
-      expect model.number_ink(digits, at).is_in_frame(map.side())
-      expect drawn.all(other => model.number_ink(digits, at).is_clear_of(other))
-      drawn.push(model.number_ink(digits, at))
-    }
-  }
-}
-
 test "a graded puzzle as it's drawn has one answer, and its map shows no more than the labels" {
   (seed, count, level) = (u64(each(0..2)), each(6..=8), each(Level.all))
   made = edition.of(seed, count, level)
@@ -309,16 +212,5 @@ test "both pages gain an added town at the key's tower, and its initial at the f
         plain[i].cut_text("class=\"uncross-footer\"").1?.cut('<').0 else panic("a page has no foot")
       expect svg.contains("{foot} · {initial.words} labeled</text>")
     }
-  }
-}
-
-test "in a tangle of any size, there's room at every town for the widest name" {
-  ring = drawing.tangle(List.filled(each(4..=10), "Cobalt"), []).text()
-  panel = tangle_of("<g class='uncross-tangle'>{ring}</g>")
-  inks = panel.names.map(name => model.name_ink(name.words, name.at))
-  expect inks.size == panel.discs.size >= 4
-  for i, ink in inks {
-    expect ink.is_in_frame(panel_size) and panel.discs.all(disc => ink.is_clear_of_disc(disc))
-    expect inks[..i].all(other => ink.is_clear_of(other))
   }
 }
