@@ -7,6 +7,11 @@ import ./panels { Panel, kind_of, leg_ends, map_of, number, position, tangle_of,
 import ./steps { Level }
 import ./styles { half_stroke, style_of }
 
+const grid_line_count = 19  // Each way, for 18 squares.
+
+// The puzzle page and the key.
+pub fn both_pages(made: Edition) -> List<Text> { [puzzle_page(made.question), key_page(made)] }
+
 // The farthest that any tower's ink gets from its center.
 fn tower_reach(svg: Str) -> F64 {
   map = map_of(svg)
@@ -22,10 +27,24 @@ fn tower_reach(svg: Str) -> F64 {
   reach
 }
 
-// The puzzle page and the key.
-pub fn both_pages(made: Edition) -> List<Text> { [puzzle_page(made.question), key_page(made)] }
+// Accounts for every element of the puzzle page's map.
+fn check_nothing_more_on(map: Panel, question: Question) {
+  (towers, labels) = (question.puzzle.size(), question.puzzle.labels.size)
+  numbers = if question.level is none { 0 } else { towers }
+  wanted = [
+    ("g", 2),                            // The map and its grid.
+    ("rect", 1),                         // The frame.
+    ("path", grid_line_count + towers),  // The grid, and each tower's legs.
+    ("circle", towers),
+    ("text", 2 * labels + numbers),              // A label is an initial and a name.
+    ("style", if numbers > 0 { 1 } else { 0 }),  // The numbers bring their own.
+  ]
 
-test "the puzzle as it's drawn has one answer, which is the maker's" {
+  for (element, count) in wanted { expect map.all_of(element).size == count }
+  expect map.shapes.size == wanted.sum(((_, count)) => count)
+}
+
+test "the puzzle as it's drawn has one answer, which is the key's" {
   (seed, count) = (u64(each(0..5)), each(4..=8))
   made = edition.of(seed, count)
   svg = puzzle_page(made.question)
@@ -54,8 +73,8 @@ test "the page shows a tangle, and a map with the labels and nothing more" {
 test "the key draws the same flights uncrossed, on the same towers, beside the same tangle" {
   (seed, count) = (u64(each(0..5)), each(4..=10))
   made = edition.of(seed, count)
-  (question, key) = (puzzle_page(made.question), key_page(made))
-  (tangle, blank, clean) = (tangle_of(question), map_of(question), map_of(key))
+  (unsolved, key) = (puzzle_page(made.question), key_page(made))
+  (tangle, blank, clean) = (tangle_of(unsolved), map_of(unsolved), map_of(key))
 
   expect tangle_of(key) == tangle
   expect clean.discs.sorted() == blank.discs.sorted()
@@ -75,7 +94,7 @@ test "as they're drawn, all possible routes keep a square from a third tower, an
     (tangle, map) = (tangle_of(svg), map_of(svg))
     grid = map.grid_lines()
     square = grid[1] - grid[0]
-    expect grid == List.filled_by(19, line => grid[0] + line * square)
+    expect grid == List.filled_by(grid_line_count, line => grid[0] + line * square)
 
     // The towers are just where the crossings were decided.
     expect map.discs.sorted()
@@ -96,9 +115,8 @@ test "as they're drawn, all possible routes keep a square from a third tower, an
 test "the filled towers on both pages are just those that were given" {
   (seed, count) = (u64(each(0..5)), each(4..=10))
   made = edition.of(seed, count)
-  question = puzzle_page(made.question)
-  given = map_of(question).initials.map(initial => initial.at)
-  for svg in [question, key_page(made)] {
+  given = map_of(puzzle_page(made.question)).initials.map(initial => initial.at)
+  for svg in both_pages(made) {
     map = map_of(svg)
     for disc in map.all_of("circle") {
       at = position(disc, "cx", "cy")
@@ -115,12 +133,8 @@ test "the filled towers on both pages are just those that were given" {
 test "nothing on the puzzle's map tells one blank tower from another" {
   (seed, count) = (u64(each(0..5)), each(4..=10))
   question = edition.of(seed, count).question
-  (shown, map) = (question.puzzle, map_of(puzzle_page(question)))
-
-  // Every element is accounted for: the panel, the grid, the towers and two texts for each label.
-  expect map.all_of("g").size == 2 and map.all_of("rect").size == 1
-  expect map.all_of("path").size == 19 + count and map.all_of("text").size == 2 * shown.labels.size
-  expect map.shapes.size == 3 + 19 + 2 * count + 2 * shown.labels.size
+  map = map_of(puzzle_page(question))
+  check_nothing_more_on(map, question)
 
   looks = map.all_of("circle")
     .map(disc => disc.attributes.filter(((name, _)) => name != "cx" and name != "cy"))
@@ -179,11 +193,8 @@ test "a graded puzzle as it's drawn has one answer, and its map shows no more th
   svg = puzzle_page(made.question)
   (tangle, map) = (tangle_of(svg), map_of(svg))
   expect model.every_answer(map.discs, tangle.flights(), map.labels()) == [made.solved.answer]
-
-  // Beside what an ungraded map has, there are only the numbers and their style.
-  labels = made.solved.puzzle.labels
-  expect map.labels().sorted() == pairs.of_labels(labels)
-  expect map.shapes.size == 3 + 19 + 2 * count + 2 * labels.size + 1 + count
+  expect map.labels().sorted() == pairs.of_labels(made.question.puzzle.labels)
+  check_nothing_more_on(map, made.question)
 }
 
 test "both pages gain an added town at the key's tower, and its initial at the foot, and no more" {
