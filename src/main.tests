@@ -91,8 +91,15 @@ test "the puzzle stays if its key can't be saved, and there's no key without its
 
 test "no hints are printed if a page can't be saved" with scenarios {
   with_tool(() => {
-    failed = run_command("-n 5 --hints {each("-o", "-k")} nowhere/page.svg")
-    expect failed.exit_code == 1 and failed.stdout == ""
+    failed = run_command(
+      each(
+        "-n 5 --hints -o nowhere/page.svg",
+        "-n 5 --hints -k nowhere/page.svg",
+        "--seed 1 --hints --out nowhere/p.svg",
+      )
+    )
+
+    expect failed.exit_code == 1 and failed.stdout == "" and failed.stderr.contains("nowhere")
   })
 }
 
@@ -150,6 +157,15 @@ test "a wrong option is refused" with scenarios {
   })
 }
 
+test "a number that's out of range is refused in its option's name" with scenarios {
+  with_tool(() => {
+    (options, wrong) =
+      each(("--towns 11 --seed 1", "--towns"), ("--seed 18446744073709551616", "--seed"))
+    refused = run_command(options)
+    expect refused.exit_code == 2 and refused.stdout == "" and refused.stderr.contains(wrong)
+  })
+}
+
 test "with no grade, a wrong count of towns is refused as such" with scenarios {
   with_tool(() => {
     expect run_command("-n {each(3, 11)}")
@@ -177,7 +193,8 @@ test "a grade is refused with too few towns or another word, and nothing is writ
 
 test "the key isn't saved over the puzzle" with scenarios {
   with_tool(() => {
-    expect run_command("-o p.svg -k {each("p.svg", "./p.svg")}") == CommandResult {
+    options = each("-o p.svg -k p.svg", "-o p.svg -k ./p.svg", "--seed 1 --out p.svg --key ./p.svg")
+    expect run_command(options) == CommandResult {
       exit_code: 2,
       stderr: "airships: the puzzle and the key need separate files (see --help)\n",
     }
@@ -328,6 +345,22 @@ test "a graded puzzle's hints begin with its page's foot, and have the same grad
   })
 }
 
+test "the largest number has hints like any other" with scenarios {
+  with_tool(() => {
+    expect run_command("--towns 6 --seed 18446744073709551615 --grade medium --hints")
+      == printing("""
+        No. 18446744073709551615 · 6 towns · 10 flights · medium
+        Grade: medium
+        A at 2? Then no tower for C.
+        A at 3? Then no tower for C.
+        So A at 1.
+        C at 2? Then no tower for F.
+        So C at 3.
+        F at 2: its only tower.
+        """)
+  })
+}
+
 test "with hints, the puzzle and its key are still saved" with scenarios {
   with_tool(() => {
     expect run_command("--towns 10 --seed 1 --hints --out p.svg --key k.svg") == printing("""
@@ -441,6 +474,39 @@ test "an ungraded puzzle's hints give the grade that it has with the chosen town
   })
 }
 
+test "a chosen town can spare an ungraded puzzle's hints from quoting the key" with scenarios {
+  with_tool(() => {
+    expect run_command("--seed 5 --label B --hints") == printing("""
+      No. 5 · 8 towns · 13 flights · B labeled
+      Grade: hard
+      C at 7? Then no tower for G.
+      E at 7? Then no tower for C.
+      F at 7? Then G at 5, no tower for C.
+      H at 7? Then G at 5, no tower for C.
+      So G at 7.
+      C at 1? Then no tower for E.
+      C at 2? Then H at 5, no tower for F.
+      C at 5? Then no tower for H.
+      So C at 4.
+      E at 2? Then no town for 1.
+      So E at 1.
+      F at 5? Then no tower for H.
+      So F at 2.
+      H at 5: its only tower.
+      """)
+  })
+}
+
+test "with four towns, a chosen town leaves just one step" with scenarios {
+  with_tool(() => {
+    expect run_command("--towns 4 --seed 0 --label D --hints") == printing("""
+      No. 0 · 4 towns · 5 flights · D labeled
+      Grade: easy
+      B at 4: its only tower.
+      """)
+  })
+}
+
 test "a chosen town comes after the grade, and is on both saved pages" with scenarios {
   with_tool(() => {
     options = "--towns 10 --seed 7 --grade easy --label B --hints --out p.svg --key k.svg"
@@ -469,6 +535,25 @@ test "a medium puzzle can take a label that leaves it medium" with scenarios {
       H at 2: its only tower.
       D at 1: its only tower.
       """)
+  })
+}
+
+test "a hard puzzle can take one that leaves it hard" with scenarios {
+  with_tool(() => {
+    expect run_command("-n 9 -s 3 -g hard --label C --hints -k k.svg") == printing("""
+      No. 3 · 9 towns · 17 flights · hard · C labeled
+      Grade: hard
+      F at 1: the only town that fits.
+      D at 6? Then B at 9, no tower for E.
+      D at 8? Then no tower for G.
+      D at 9? Then no tower for B.
+      So D at 5.
+      G at 8: its only tower.
+      E at 9: its only tower.
+      B at 6: its only tower.
+      """)
+
+    expect read_file("k.svg") == pages.key_page(edition.of(3, 9, :hard, chosen: 2))
   })
 }
 
