@@ -5,6 +5,7 @@ set -eu
 
 "$PROGRAM" -n 4 -s 1 --out puzzle.svg --key key.svg
 "$PROGRAM" -n 4 -s 1 --hints > hints.txt
+grep -q 'The Key' key.svg
 
 # Each of these sends its page to the file FILE.
 puzzle_ways=(
@@ -39,7 +40,7 @@ failed=0
 # Pages that are sent to separate places both arrive whole.
 for files in missing empty; do
   for puzzle in "${puzzle_ways[@]}" '--out >(cat >FILE)' '> >(cat >FILE)'; do
-    for key in "${key_ways[@]}" '--key >(cat >FILE)'; do
+    for key in "${key_ways[@]}" '--key >(cat >FILE)' '--key /dev/fd/4 4> >(cat >FILE)'; do
       # There's only one standard output.
       if [[ $key == *stdout* && ($puzzle == *stdout* || $puzzle != --out*) ]]; then continue; fi
 
@@ -63,6 +64,16 @@ for files in missing empty; do
     done
   done
 done
+
+# A link to a missing file is found out only once the puzzle is written, so the puzzle stays.
+for ways in '--out a --key a.link' '--out a.link --key a'; do
+  check_refused missing "$ways"
+  cmp -s puzzle.svg run/a || wrong "the puzzle is lost"
+done
+
+# A key that would replace the printed puzzle is refused before anything is printed.
+check_refused missing '--key a >a'
+[ ! -s run/a ] || wrong "something is printed"
 
 # Two pages down one pipe wouldn't be an SVG document.
 for puzzle in '' '--out /dev/stdout' '--out /dev/fd/3'; do
